@@ -1,0 +1,42 @@
+// Shorthand for the tests of tickets.
+import ./stamp { Stamp }
+import ./ticket { Amendment, Order, Ticket, Work }
+import ./version { Choices }
+
+// Reads choices such as "patty=rare toppings=none".
+pub fn choices(text: Str) -> Choices {
+  var found = Map<Text, Text>()
+  for word in text.words() {
+    (step, some(choice)) = word.cut('=') else panic("a choice is STEP=CHOICE")
+    found[step] = choice
+  }
+
+  found
+}
+
+pub fn burger() -> Ticket {
+  order = Order {
+    dish: "burger",
+    station: "grill",
+    choices: choices("patty=medium toppings=onion"),
+  }
+
+  Ticket(order, Stamp { time: 0, node: "ann" })
+}
+
+pub fn change(edit ticket: Ticket, time: Int, text: Str) {
+  ticket.amend(Amendment { stamp: Stamp { time, node: "ann" }, request: :change(choices(text)) })
+}
+
+pub fn cancel(edit ticket: Ticket, time: Int) {
+  ticket.amend(Amendment { stamp: Stamp { time, node: "ann" }, request: :cancel })
+}
+
+// The cook sees the ticket as it is now, and does one thing at each time from `time` on.
+pub fn cook(edit ticket: Ticket, time: Int, station: Str, works: [Work]) {
+  for at, work in works {
+    ticket.record(work, ticket.latest, Stamp { time: time + at, node: station })
+  }
+}
+
+pub const whole_burger: [Work; 3] = [:start, :start, :finish]

@@ -1,0 +1,118 @@
+// One node's copy of a ticket: what was ordered, how that has changed, and what has been cooked.
+// The result doesn't depend on the order in which different nodes' news is merged into it.
+import ./plate { Plate }
+import ./stamp { Stamp }
+import ./version { Choices, Version }
+
+pub data Order { dish: Text, station: Text, choices: Choices } where not choices.is_empty()
+
+pub type Request = change(Choices) | cancel
+
+// What a server asked for after placing the order.
+pub data Amendment { stamp: Stamp, request: Request }
+
+// What a cook can do to a dish.
+pub type Work = start | finish | bin
+
+// Both lists are sorted by stamp, so that all nodes have them in the same order.
+pub type Ticket {
+  pub readonly dish: Text,
+  pub readonly station: Text,  // Where the dish is made, unless another station takes it on.
+  pub readonly placed: Stamp,
+  pub readonly latest: Version,
+  pub readonly is_cancelled: Bool = false,
+  pub readonly amendments: List<Amendment> = [],
+  pub readonly plates: List<Plate> = [],
+}
+
+pub fn Ticket.new(order: Order, stamp: Stamp) -> Ticket {
+  latest = version.first(order.choices, stamp)
+  Ticket { dish: order.dish, station: order.station, placed: stamp, latest }
+}
+
+pub fn Ticket.amend(edit self, take amendment: Amendment) {
+  claim @plates == old @plates
+  claim @is_cancelled == (old @is_cancelled or old amendment.request is :cancel)
+  claim if old amendment.request is :change(choices) {
+    @latest == version.changed(old @latest, choices, old amendment.stamp)
+  }
+
+  // A change spoils no plate that hasn't reached its steps. If none has, it causes no remake.
+  claim if old amendment.request is :change(choices) {
+    every plate in @plates {
+      if is_unstarted(old self, choices, plate) { @can_use(plate) == (old self).can_use(plate) }
+    }
+  }
+
+  claim if old amendment.request is :change(choices) {
+    if every plate in @plates { is_unstarted(old self, choices, plate) } {
+      @status() == (old self).status()
+    }
+  }
+
+  match amendment.request {
+    :change(choices) => @latest = version.changed(@latest, choices, amendment.stamp)
+    :cancel => @is_cancelled = true
+  }
+
+  @amendments.insert(@amendments.count(other => other.stamp < amendment.stamp), amendment)
+}
+
+// A station has one plate of a dish at a time, until it bins it.
+pub fn Ticket.plate_at(self, station: Str) -> Size? {
+  @plates.find_where(plate => plate.station == station and plate.binned is none)
+}
+
+// Merges what the cook at `stamp.node` did while looking at the version `saw`. One station's work
+// has to be merged in the order that it was done.
+pub fn Ticket.record(edit self, work: Work, saw: Version, stamp: Stamp) {
+  at = @plate_at(stamp.node) else {
+    if work is not :start { panic("a station only finishes or bins a plate that it has") }
+    @plates.insert(@plates.count(other => other.begun < stamp), Plate(saw, stamp))
+    return
+  }
+
+  match work {
+    :start => @plates[at].start_step(saw)
+    :finish => @plates[at].finish(stamp)
+    :bin => @plates[at].bin(saw)
+  }
+}
+
+// Whether a plate can still go to the guest, once any remaining steps are done.
+pub fn Ticket.can_use(self, plate: Plate) -> Bool {
+  not @is_cancelled and plate.binned is none and plate.follows(@latest)
+}
+
+pub fn Ticket.is_complete(self, plate: Plate) -> Bool {
+  plate.finished is not none and plate.steps.size == @latest.size
+}
+
+// `remake` means that food was started, and none of it can be used.
+pub type Status = waiting | cooking | ready | remake | cancelled
+
+pub fn Ticket.status(self) -> Status {
+  claim (result == :ready) == any plate in @plates { is_right(self, plate) }
+
+  if @is_cancelled { return :cancelled }
+  if @plates.any(plate => @can_use(plate) and @is_complete(plate)) { return :ready }
+  if @plates.any(plate => @can_use(plate)) { return :cooking }
+  if @plates.is_empty() { :waiting } else { :remake }
+}
+
+// The guest's view of a plate: it's still wanted, it's finished and not in the bin, and at every
+// step the cook saw the choice that the ticket has now.
+pub spec fn is_right(ticket: Ticket, plate: Plate) -> Bool {
+  not ticket.is_cancelled
+    and plate.finished is not none
+    and plate.binned is none
+    and plate.steps.size == ticket.latest.size
+    and every at, wanted in ticket.latest { plate.steps[at][at].choice == wanted.choice }
+}
+
+// Whether the plate has yet to start each step that a change names.
+pub spec fn is_unstarted(ticket: Ticket, choices: Choices, plate: Plate) -> Bool {
+  every at, instruction in ticket.latest {
+    if choices.has(instruction.step) { at >= plate.steps.size }
+  }
+}
