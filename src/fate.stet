@@ -1,0 +1,58 @@
+// Decides what becomes of each plate, when more than one was started for a ticket.
+import ./plate { Plate }
+import ./stamp { Stamp }
+import ./ticket { Ticket, is_right }
+
+pub type Fate = fills_order | cooking | spare | wasted
+
+// Lower is better: the plate that was finished first, or else the one that's furthest along. This
+// reads only the plate, so every node ranks it alike.
+fn rank(ticket: Ticket, plate: Plate) -> (Bool, Int, Stamp) {
+  (not ticket.is_complete(plate), -plate.steps.size, plate.finished else plate.begun)
+}
+
+// Returns the position of the plate that's meant for the guest, if any can be used.
+pub fn lead(ticket: Ticket) -> Size? {
+  claim (result is none) == not ticket.plates.any(plate => ticket.can_use(plate))
+  claim if result is some(at) {
+    at < ticket.plates.size and ticket.can_use(ticket.plates[at])
+  }
+
+  claim if result is some(at) {
+    ticket.is_complete(ticket.plates[at]) == (ticket.status() == :ready)
+  }
+
+  at = try ticket.plates.find_min_by(plate => (not ticket.can_use(plate), rank(ticket, plate)))
+  if ticket.can_use(ticket.plates[at]) { at } else { none }
+}
+
+// Returns the fate of each of the ticket's plates.
+pub fn of_plates(ticket: Ticket) -> List<Fate> {
+  claim result.size == ticket.plates.size
+
+  // However many stations made the dish right, exactly one fills the order, and the rest are spare.
+  claim (ticket.status() == :ready) == result.has(:fills_order)
+  claim every one, fate in result {
+    every other in 0..one { not (fate == :fills_order and result[other] == :fills_order) }
+  }
+
+  claim every at, plate in ticket.plates {
+    if is_right(ticket, plate) { result[at] is :fills_order | :spare }
+  }
+
+  // The guest never gets a wrong dish, and food that could be used is never written off.
+  claim every at, plate in ticket.plates {
+    if result[at] == :fills_order { is_right(ticket, plate) }
+  }
+
+  claim every at, plate in ticket.plates { (result[at] == :wasted) == not ticket.can_use(plate) }
+
+  chosen = lead(ticket)
+  List.filled_by(ticket.plates.size, at => fate_of(ticket, ticket.plates[at], chosen == at))
+}
+
+fn fate_of(ticket: Ticket, plate: Plate, is_lead: Bool) -> Fate {
+  if not ticket.can_use(plate) { return :wasted }
+  if not is_lead { return :spare }
+  if ticket.is_complete(plate) { :fills_order } else { :cooking }
+}
