@@ -7,8 +7,8 @@ pub type Fate = fills_order | cooking | spare | wasted
 
 // Lower is better: the plate that was finished first, or else the one that's furthest along. This
 // reads only the plate, so every node ranks it alike.
-fn rank(ticket: Ticket, plate: Plate) -> (Bool, Int, Stamp) {
-  (not ticket.is_complete(plate), -plate.steps.size, plate.finished else plate.begun)
+fn rank(plate: Plate) -> (Bool, Int, Stamp) {
+  (not plate.is_finished(), -plate.steps.size, plate.finished else plate.begun)
 }
 
 // Returns the position of the plate that's meant for the guest, if any can be used.
@@ -19,10 +19,10 @@ pub fn lead(ticket: Ticket) -> Size? {
   }
 
   claim if result is some(at) {
-    ticket.is_complete(ticket.plates[at]) == (ticket.status() == :ready)
+    ticket.plates[at].is_finished() == (ticket.status() == :ready)
   }
 
-  at = try ticket.plates.find_min_by(plate => (not ticket.can_use(plate), rank(ticket, plate)))
+  at = try ticket.plates.find_min_by(plate => (not ticket.can_use(plate), rank(plate)))
   if ticket.can_use(ticket.plates[at]) { at } else { none }
 }
 
@@ -54,5 +54,5 @@ pub fn of_plates(ticket: Ticket) -> List<Fate> {
 fn fate_of(ticket: Ticket, plate: Plate, is_lead: Bool) -> Fate {
   if not ticket.can_use(plate) { return :wasted }
   if not is_lead { return :spare }
-  if ticket.is_complete(plate) { :fills_order } else { :cooking }
+  if plate.is_finished() { :fills_order } else { :cooking }
 }

@@ -26,6 +26,8 @@ pub fn Plate.finish(edit self, stamp: Stamp) { @finished = stamp }
 
 pub fn Plate.bin(edit self, saw: Version) { @binned = saw }
 
+pub fn Plate.is_finished(self) -> Bool { @finished is not none }
+
 // What the cook did at a step that has started.
 pub fn Plate.made(self, step: Size) -> Str { @steps[step][step].choice }
 

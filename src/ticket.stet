@@ -24,6 +24,16 @@ pub type Ticket {
   pub readonly amendments: List<Amendment> = [],
   pub readonly plates: List<Plate> = [],
 }
+  // A station has one plate of a dish at a time, until it bins it.
+  claim every one, a in @plates {
+    every other, b in @plates {
+      if a.station == b.station and a.binned is none and b.binned is none { one == other }
+    }
+  }
+  claim every plate in @plates {
+    plate.steps.size <= @latest.size
+      and (plate.finished is none or plate.steps.size == @latest.size)
+  }
 
 pub fn Ticket.new(order: Order, stamp: Stamp) -> Ticket {
   latest = version.first(order.choices, stamp)
@@ -58,7 +68,7 @@ pub fn Ticket.amend(edit self, take amendment: Amendment) {
   @amendments.insert(@amendments.count(other => other.stamp < amendment.stamp), amendment)
 }
 
-// A station has one plate of a dish at a time, until it bins it.
+// Returns the position of the plate that's on a station's counter.
 pub fn Ticket.plate_at(self, station: Str) -> Size? {
   @plates.find_where(plate => plate.station == station and plate.binned is none)
 }
@@ -66,6 +76,8 @@ pub fn Ticket.plate_at(self, station: Str) -> Size? {
 // Merges what the cook at `stamp.node` did while looking at the version `saw`. One station's work
 // has to be merged in the order that it was done.
 pub fn Ticket.record(edit self, work: Work, saw: Version, stamp: Stamp) {
+  require saw.size == @latest.size
+
   at = @plate_at(stamp.node) else {
     if work is not :start { panic("a station only finishes or bins a plate that it has") }
     @plates.insert(@plates.count(other => other.begun < stamp), Plate(saw, stamp))
@@ -74,6 +86,7 @@ pub fn Ticket.record(edit self, work: Work, saw: Version, stamp: Stamp) {
 
   match work {
     :start => @plates[at].start_step(saw)
+    :finish if @plates[at].steps.size < saw.size => panic("a plate is finished after its last step")
     :finish => @plates[at].finish(stamp)
     :bin => @plates[at].bin(saw)
   }
@@ -84,10 +97,6 @@ pub fn Ticket.can_use(self, plate: Plate) -> Bool {
   not @is_cancelled and plate.binned is none and plate.follows(@latest)
 }
 
-pub fn Ticket.is_complete(self, plate: Plate) -> Bool {
-  plate.finished is not none and plate.steps.size == @latest.size
-}
-
 // `remake` means that food was started, and none of it can be used.
 pub type Status = waiting | cooking | ready | remake | cancelled
 
@@ -95,7 +104,7 @@ pub fn Ticket.status(self) -> Status {
   claim (result == :ready) == any plate in @plates { is_right(self, plate) }
 
   if @is_cancelled { return :cancelled }
-  if @plates.any(plate => @can_use(plate) and @is_complete(plate)) { return :ready }
+  if @plates.any(plate => @can_use(plate) and plate.is_finished()) { return :ready }
   if @plates.any(plate => @can_use(plate)) { return :cooking }
   if @plates.is_empty() { :waiting } else { :remake }
 }

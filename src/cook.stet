@@ -1,0 +1,63 @@
+// What a station's screen asks its cook to do about a ticket, and what it lets them do.
+import ./fate
+import ./ticket { Ticket, Work }
+
+pub table Refusal | message: Str {
+  cancelled       | "the ticket is cancelled"
+  already_ready   | "the dish is already ready"
+  spoiled         | "this station's plate is spoiled, so bin it first"
+  no_plate        | "this station has no plate of that dish"
+  no_step_left    | "every step has started, so finish the dish"
+  steps_left      | "the dish has steps that haven't started"
+  still_good      | "the plate can still be used"
+}
+
+// Any station may take on a dish that isn't ready, since the one that has it may be down for good.
+pub fn refusal(ticket: Ticket, station: Str, work: Work) -> Refusal? {
+  // Nobody cooks on for a guest who has cancelled or whose dish is ready, or bins good food.
+  claim if result is none and work is not :bin { ticket.status() is not :ready | :cancelled }
+  claim if result is none and ticket.plate_at(station) is some(at) {
+    (work == :bin) == not ticket.can_use(ticket.plates[at])
+  }
+
+  if work is not :bin {
+    if ticket.is_cancelled { return :cancelled }
+    if ticket.status() == :ready { return :already_ready }
+  }
+
+  at = ticket.plate_at(station) else return if work is :start { none } else { :no_plate }
+  plate = ticket.plates[at]
+  if not ticket.can_use(plate) {
+    return if work is :bin { none } else { :spoiled }
+  }
+
+  has_steps_left = plate.steps.size < ticket.latest.size
+  match work {
+    :start => if has_steps_left { none } else { :no_step_left }
+    :finish => if has_steps_left { :steps_left } else { none }
+    :bin => :still_good
+  }
+}
+
+// The station whose plate is meant for the guest, or else the one that the order was sent to.
+pub fn responsible(ticket: Ticket) -> Text {
+  if fate.lead(ticket) is some(at) { ticket.plates[at].station } else { ticket.station }
+}
+
+// Returns what a station should do next, or none if the ticket isn't in its queue.
+pub fn task(ticket: Ticket, station: Str) -> Work? {
+  // No order is forgotten, only one station is asked to cook it, and a cook can do as they're
+  // asked.
+  claim if ticket.status() is not :ready | :cancelled and station == responsible(ticket) {
+    result is not none
+  }
+
+  claim if result is some(:start | :finish) { station == responsible(ticket) }
+  claim if result is some(work) { refusal(ticket, station, work) is none }
+
+  own = ticket.plate_at(station)
+  if own is some(at) and not ticket.can_use(ticket.plates[at]) { return :bin }
+  if ticket.status() is :ready | :cancelled or station != responsible(ticket) { return none }
+  if own is some(at) and ticket.plates[at].steps.size == ticket.latest.size { return :finish }
+  :start
+}
