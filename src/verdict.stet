@@ -1,0 +1,83 @@
+// Decides whether each change was an update, a remake or wasted food. Verdicts are worked out from
+// the merged ticket and never stored, so that late news corrects them on every node alike.
+import ./plate { Plate }
+import ./ticket { Amendment, Ticket, is_unstarted }
+
+// `update` cost no food, `remake` cost food that had to be made again, and `waste` cost food that
+// didn't, since the order was cancelled or another plate could carry on.
+pub type Verdict = update | remake | waste
+
+fn choice_for(amendment: Amendment, step: Str) -> Text? {
+  :change(choices) = amendment.request else return none
+  choices.get(step)
+}
+
+// Returns the change from which a started step has been wrong ever since. A binned plate is judged
+// as of its binning, since undoing a change doesn't bring it back.
+fn spoiler_of_step(ticket: Ticket, plate: Plate, step: Size) -> Size? {
+  claim if result is some(at) {
+    at < ticket.amendments.size
+      and choice_for(ticket.amendments[at], ticket.latest[step].step) is not none
+  }
+
+  until = if plate.binned is some(saw) { saw[step].since } else { ticket.latest[step].since }
+  var spoiler: Size? = none
+  for at, amendment in ticket.amendments {
+    if amendment.stamp > until { break }
+    choice = choice_for(amendment, ticket.latest[step].step) else continue
+    spoiler = if choice == plate.made(step) { none } else { spoiler else at }
+  }
+
+  spoiler
+}
+
+// Returns the position of the first amendment that made a plate useless, or none if it's still
+// good.
+pub fn spoiler(ticket: Ticket, plate: Plate) -> Size? {
+  claim if result is some(at) {
+    at < ticket.amendments.size and could_spoil(ticket, at, plate)
+  }
+
+  var first = ticket.amendments.find_where(amendment => amendment.request is :cancel)
+  for step in 0..plate.steps.size {
+    invariant if first is some(at) {
+      at < ticket.amendments.size and could_spoil(ticket, at, plate)
+    }
+
+    at = spoiler_of_step(ticket, plate, step) else continue
+    first = min(at, first else at)
+  }
+
+  first
+}
+
+spec fn could_spoil(ticket: Ticket, at: Int, plate: Plate) -> Bool {
+  match ticket.amendments[at].request {
+    :change(choices) => not is_unstarted(ticket, choices, plate)
+    :cancel => true
+  }
+}
+
+// Returns a verdict for each of the ticket's amendments.
+pub fn of_amendments(ticket: Ticket) -> List<Verdict> {
+  claim result.size == ticket.amendments.size
+
+  // A change to steps that no plate has started is always just an update.
+  claim every at, verdict in result {
+    if every plate in ticket.plates { not could_spoil(ticket, at, plate) } { verdict == :update }
+  }
+
+  spoilers = ticket.plates.map(plate => spoiler(ticket, plate))
+  List.filled_by(ticket.amendments.size, at => judge(ticket, spoilers, at))
+}
+
+fn judge(ticket: Ticket, spoilers: [Size?], at: Size) -> Verdict {
+  if not spoilers.has(at) { return :update }
+
+  // Plates are in the order that they were begun, so this is the oldest that outlasted it.
+  survivor = spoilers.find_where(spoiler => spoiler is not some(other) or other > at) else {
+    return if ticket.is_cancelled { :waste } else { :remake }
+  }
+
+  if ticket.plates[survivor].begun < ticket.amendments[at].stamp { :waste } else { :remake }
+}

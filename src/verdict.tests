@@ -1,0 +1,68 @@
+import ./helpers { burger, cancel, change, cook, whole_burger }
+
+fn burger_with_patty_on() -> Ticket {
+  var ticket = burger()
+  cook(edit ticket, 1, "grill", [:start])
+  ticket
+}
+
+test "changing or cancelling a dish that nobody has started is an update" {
+  var ticket = burger()
+  change(edit ticket, 1, "patty=rare")
+  cancel(edit ticket, 2)
+  expect of_amendments(ticket) == [:update, :update]
+}
+
+test "only the first change that spoils a plate is blamed for its remake" {
+  var ticket = burger_with_patty_on()
+  change(edit ticket, 2, "patty=medium toppings=pickles")
+  cook(edit ticket, 3, "grill", [:start])
+  change(edit ticket, 4, "toppings=none")
+  change(edit ticket, 5, "patty=rare")
+  change(edit ticket, 6, "toppings=bacon")
+  expect of_amendments(ticket) == [:update, :remake, :update, :update]
+}
+
+test "a change that's undone is an update, unless the plate was binned for it" {
+  is_binned = each(false, true)
+  var ticket = burger_with_patty_on()
+  change(edit ticket, 2, "patty=rare")
+  if is_binned { cook(edit ticket, 3, "grill", [:bin]) }
+  change(edit ticket, 4, "patty=medium")
+  expect of_amendments(ticket) == [if is_binned { :remake } else { :update }, :update]
+}
+
+test "a change that arrives after a later one has replaced it spoils nothing" {
+  var ticket = burger()
+  change(edit ticket, 2, "patty=well")
+  cook(edit ticket, 3, "grill", whole_burger)
+  change(edit ticket, 1, "patty=rare")
+  expect of_amendments(ticket) == [:update, :update]
+}
+
+test "cancelling a started dish wastes it, once" {
+  var ticket = burger_with_patty_on()
+  cancel(edit ticket, 2)
+  cancel(edit ticket, 3)
+  change(edit ticket, 4, "patty=rare")
+  expect of_amendments(ticket) == [:waste, :update, :update]
+}
+
+test "a remake that's cancelled before it begins is just waste" {
+  has_begun = each(false, true)
+  var ticket = burger_with_patty_on()
+  change(edit ticket, 2, "patty=rare")
+  if has_begun { cook(edit ticket, 3, "grill", [:bin, :start]) }
+  cancel(edit ticket, 5)
+  expected: List<Verdict> = if has_begun { [:remake, :waste] } else { [:waste, :update] }
+  expect of_amendments(ticket) == expected
+}
+
+test "spoiling one plate is waste and no remake, if another can carry on" {
+  var ticket = burger_with_patty_on()
+  cook(edit ticket, 2, "oven", whole_burger)
+  change(edit ticket, 5, "toppings=pickles")
+  expect of_amendments(ticket) == [:waste]
+  change(edit ticket, 6, "patty=rare")
+  expect of_amendments(ticket) == [:waste, :remake]
+}
