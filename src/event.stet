@@ -1,0 +1,17 @@
+// What nodes save and send each other. An event never changes once it's made.
+import ./stamp { Stamp }
+import ./ticket { Order, Request, Work }
+import ./version { Version }
+
+// The name of the server who took the order and a count of their orders, as in "ann-3", so that
+// disconnected handhelds never pick the same one.
+pub type TicketId = Text
+
+pub type Fact = ordered(Order) | amended(Request) | worked(Work, saw: Version)
+
+pub data Event {
+  stamp: Stamp,
+  number: Size,  // How many events the same node made before this one.
+  ticket: TicketId,
+  fact: Fact,
+}

@@ -1,0 +1,108 @@
+// The rules that each handheld and kitchen screen follows. A node has no clock, disk or radio of
+// its own. Its caller has to save each event before merging it, and can rebuild it from what was
+// saved.
+import ./cook
+import ./event { Event, Fact, TicketId }
+import ./stamp { Stamp }
+import ./ticket { Amendment, Order, Request, Ticket, Work }
+
+pub type Role = server | station
+
+// What a person asks of their handheld or screen.
+pub type Action = order(Order) | amend(TicketId, Request) | work(TicketId, Work)
+
+pub type Refusal =
+  | only_for(Role)
+  | unknown_ticket
+  | unknown_step(Text)
+  | cooking(cook.Refusal)
+  | cancelled
+
+pub type Node {
+  pub readonly name: Text,
+  pub readonly role: Role,
+  pub readonly tickets: Map<TicketId, Ticket> = Map(),
+  events: Map<Text, List<Event>> = Map(),  // Each node's events so far, in the order it made them.
+  orders_taken: Int = 0,
+  latest_time: Int = 0,
+  queued: Set<TicketId> = Set(),  // The tickets that have a task for this node.
+}
+
+pub fn Node.new(name: Str, role: Role) -> Node { Node { name, role } }
+
+fn Node.count_from(self, author: Str) -> Size { @events.get(author)?.size else 0 }
+
+// Returns the event that would record an action, or fails with a Refusal. `now` may be wrong, or
+// even go backward.
+pub fn Node.propose(self, action: Action, now: Int) -> Event {
+  // Every cooking step records the version that's on the cook's screen.
+  claim if succeeds and action is :work(id, work) {
+    result.ticket == id
+      and @tickets.get(id) is some(ticket)
+      and result.fact == :worked(work, ticket.latest)
+  }
+
+  (id, fact) = match action {
+    :order(order) => {
+      @allow_only(:server)
+      ("{@name}-{@orders_taken + 1}", Fact.ordered(order))
+    }
+    :amend(id, request) => {
+      @allow_only(:server)
+      check_request(@known(id), request)
+      (id, Fact.amended(request))
+    }
+    :work(id, work) => {
+      @allow_only(:station)
+      ticket = @known(id)
+      if cook.refusal(ticket, @name, work) is some(reason) { fail Refusal.cooking(reason) }
+      (id, Fact.worked(work, ticket.latest))
+    }
+  }
+
+  // The stamp is later than any that this node has seen, so effects always sort after causes.
+  stamp = Stamp { time: max(now, @latest_time + 1), node: @name }
+  Event { stamp, number: @count_from(@name), ticket: id, fact }
+}
+
+fn Node.allow_only(self, role: Role) {
+  if @role != role { fail Refusal.only_for(role) }
+}
+
+fn Node.known(self, id: Str) -> read Ticket { @tickets.get(id) else fail Refusal.unknown_ticket }
+
+fn check_request(ticket: Ticket, request: Request) {
+  if ticket.is_cancelled { fail Refusal.cancelled }
+  :change(choices) = request else return
+  for step, _ in choices {
+    if not ticket.latest.any(known => known.step == step) { fail Refusal.unknown_step(step) }
+  }
+}
+
+// Merges an event, which has to come after all those that its author had seen.
+pub fn Node.merge(edit self, take event: Event) {
+  require event.number == @count_from(event.stamp.node)
+
+  Event { stamp, ticket: id, fact, .. } = event
+  match fact {
+    :ordered(order) => {
+      @tickets[id] = Ticket(order, stamp)
+      if stamp.node == @name { @orders_taken += 1 }
+    }
+    :amended(request) => @tickets[id].amend(Amendment { stamp, request })
+    :worked(work, saw) => @tickets[id].record(work, saw, stamp)
+  }
+
+  if cook.task(@tickets[id], @name) is none { _ = @queued.swap_remove(id) } else { @queued.add(id) }
+  @latest_time = max(@latest_time, stamp.time)
+  @events.get_or_insert(stamp.node, []).push(event)
+}
+
+pub data Task { ticket: TicketId, work: Work }
+
+// What this station has to do, starting with the oldest order.
+pub fn Node.queue(self) -> List<Task> {
+  @queued.keys().sorted_by(id => @tickets[id].placed).map(id => {
+    Task { ticket: id, work: cook.task(@tickets[id], @name) else panic("it's queued for a task") }
+  })
+}

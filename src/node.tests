@@ -1,0 +1,56 @@
+import ./helpers { choices }
+
+fn burger() -> Action {
+  :order(Order {
+    dish: "burger",
+    station: "grill",
+    choices: choices("patty=medium toppings=onion"),
+  })
+}
+
+fn change(id: Str, text: Str) -> Action { :amend(id, :change(choices(text))) }
+
+fn act(edit node: Node, action: Action, now: Int = 0) -> Event {
+  event = node.propose(action, now)
+  node.merge(event)
+  event
+}
+
+test "a station's queue has its own tickets, oldest first, until they're ready or cancelled" {
+  var ann = Node("ann", :server), bo = Node("bo", :server)
+  var grill = Node("grill", :station), oven = Node("oven", :station)
+  orders = [act(edit ann, burger(), 5), act(edit ann, burger(), 7), act(edit bo, burger(), 6)]
+  for order in orders {
+    grill.merge(order)
+    oven.merge(order)
+  }
+
+  expect grill.queue().map(task => task.ticket) == ["ann-1", "bo-1", "ann-2"]
+  expect oven.queue().is_empty()
+  for work in [Work.start, :start, :finish] { _ = act(edit grill, :work("ann-1", work)) }
+  grill.merge(act(edit bo, :amend("bo-1", :cancel)))
+  expect grill.queue() == [Task { ticket: "ann-2", work: :start }]
+}
+
+test "a server with a slow clock can still replace a change that they've seen" {
+  var ann = Node("ann", :server), bo = Node("bo", :server)
+  bo.merge(act(edit ann, burger(), 100))
+  bo.merge(act(edit ann, change("ann-1", "patty=rare"), 200))
+  ann.merge(act(edit bo, change("ann-1", "patty=well"), -50))
+  expect ann.tickets["ann-1"].latest[0].choice == "well"
+  expect ann.tickets == bo.tickets
+}
+
+test "actions that are refused" {
+  var ann = Node("ann", :server), grill = Node("grill", :station)
+  expect grill.propose(:work("ann-1", :start), 0) fails :unknown_ticket
+  expect ann.propose(:amend("ann-1", :cancel), 0) fails :unknown_ticket
+  grill.merge(act(edit ann, burger()))
+  expect grill.propose(burger(), 0) fails :only_for(:server)
+  expect grill.propose(:amend("ann-1", :cancel), 0) fails :only_for(:server)
+  expect ann.propose(:work("ann-1", :start), 0) fails :only_for(:station)
+  expect grill.propose(:work("ann-1", :finish), 0) fails :cooking(:no_plate)
+  expect ann.propose(change("ann-1", "patty=rare bun=none"), 0) fails :unknown_step("bun")
+  _ = act(edit ann, :amend("ann-1", :cancel))
+  expect ann.propose(change("ann-1", "patty=rare"), 0) fails :cancelled
+}
