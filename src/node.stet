@@ -98,6 +98,28 @@ pub fn Node.merge(edit self, take event: Event) {
   @events.get_or_insert(stamp.node, []).push(event)
 }
 
+// How many of each node's events a node has.
+pub type Summary = Map<Text, Size>
+
+pub fn Node.summary(self) -> Summary {
+  Map.of_pairs(@events.map((author, events) => (author, events.size)))
+}
+
+// Returns all that a node with this summary is missing, with causes before their effects. So that
+// node can merge any first part of the list, no matter what else it has heard in the meantime.
+pub fn Node.missing_from(self, summary: Summary) -> List<Event> {
+  var missing = List<Event>()
+  for author, events in @events {
+    known = summary.get(author) else 0
+    if known < events.size { missing.extend(events[known..]) }
+  }
+
+  missing.sort_by(event => event.stamp)
+  missing
+}
+
+pub fn Node.has(self, event: Event) -> Bool { event.number < @count_from(event.stamp.node) }
+
 pub data Task { ticket: TicketId, work: Work }
 
 // What this station has to do, starting with the oldest order.

@@ -1,0 +1,90 @@
+// A handheld or a screen: a node in memory, a disk, and power that can fail.
+//
+// Devices keep in step by calling out a summary of what they have, and answering each summary with
+// the events that it lacks. Nothing is remembered about a peer, so a lost message needs no retry
+// but the next call, and a restart needs no handshake.
+import ./event { Event }
+import ./node { Action, Node, Refusal, Role, Summary }
+
+pub type Message = summary(Summary) | events(List<Event>)
+
+// After `interrupted`, the action may or may not have been saved.
+pub type Outcome = confirmed(Event) | refused(Refusal) | down | interrupted
+
+pub type Device {
+  pub readonly name: Text,
+  pub readonly role: Role,
+  pub readonly disk: List<Event> = [],
+  pub readonly node: Node?,  // This is none while the device is down.
+  fails_after: Size? = none,
+}
+
+pub fn Device.new(name: Str, role: Role) -> Device { Device { name, role, node: Node(name, role) } }
+
+pub fn Device.crash(edit self) {
+  claim @disk == old @disk
+
+  @node = none
+  @fails_after = none
+}
+
+// Makes the power fail during the next save, once at most `kept` of its events are on the disk.
+pub fn Device.crash_while_saving(edit self, kept: Size) { @fails_after = kept }
+
+// Works on a running device too, as switching it off and on would.
+pub fn Device.restart(edit self) {
+  claim @disk == old @disk
+
+  var node = Node(@name, @role)
+  for event in @disk { node.merge(event) }
+  @node = node
+  @fails_after = none
+}
+
+// Events are saved before they're shown or passed on. Otherwise a restarted screen could forget a
+// change that it had shown, or reuse the number of an event that others have. Returns false if the
+// power failed.
+fn Device.save_and_merge(edit self, take events: List<Event>) -> Bool {
+  claim if result { @disk == old @disk + old events }
+  claim @disk.size >= old @disk.size and @disk[..old @disk.size] == old @disk
+
+  if @fails_after is some(kept) {
+    @disk.extend(events.first_items(kept))
+    @crash()
+    return false
+  }
+
+  @disk.extend(events)
+  edit node = @node else panic("only a running device saves")
+  for event in take events { node.merge(event) }
+  true
+}
+
+pub fn Device.act(edit self, action: Action, now: Int) -> Outcome {
+  // What's confirmed is on the disk, and what's refused leaves no trace.
+  claim if result is :confirmed(event) { @disk == old @disk + [event] }
+  claim if result is :refused(_) | :down { identical(self, old self) }
+
+  node = @node else return :down
+  event = node.propose(action, now) catch refusal { return :refused(refusal) }
+  if @save_and_merge([event]) { :confirmed(event) } else { :interrupted }
+}
+
+// What the device calls out to every other, on each tick.
+pub fn Device.call(self) -> Message? { :summary((try @node).summary()) }
+
+// Returns the answer for the sender, if there is one.
+pub fn Device.receive(edit self, message: Message) -> Message? {
+  node = try @node
+  match message {
+    :summary(summary) => {
+      missing = node.missing_from(summary)
+      if missing.is_empty() { none } else { :events(missing) }
+    }
+    :events(events) => {
+      news = events.filter(event => not node.has(event))
+      if not news.is_empty() { _ = @save_and_merge(news) }
+      none
+    }
+  }
+}
