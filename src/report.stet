@@ -1,0 +1,102 @@
+// Puts what nodes know into words.
+import unicode
+import ./event { TicketId }
+import ./kitchen { Kitchen }
+import ./node { Node, Task }
+import ./tally
+import ./ticket { Amendment, Status, Ticket }
+import ./verdict { Verdict }
+import ./version { Choices, Instruction }
+
+// Shows the stations' queues, remakes and waste, each from its own copy of the tickets. Stations
+// that have heard the same things share a section.
+pub fn stations(kitchen: Kitchen) -> Text {
+  var groups = List<List<read Node>>(), down = ""
+  for name, device in kitchen.devices {
+    if device.role != :station { continue }
+    node = device.node else {
+      down.add("{name} is down\n")
+      continue
+    }
+
+    if edit groups.first_where(group => group[0].summary() == node.summary()) is some(group) {
+      group.push(node)
+    } else {
+      groups.push([node])
+    }
+  }
+
+  groups.map(group => section(group)).join("") + down
+}
+
+fn section(group: [read Node]) -> Text {
+  var out = "As known at {group.map(node => node.name).join(", ")}\n"
+  for node in group {
+    out.add(listing("Queue at {node.name}", node.queue().map(task => task_row(node, task))))
+  }
+
+  tickets = group[0].tickets
+  remakes = oldest_first(tickets).filter(id => tickets[id].status() == :remake)
+  out.add(listing("Remakes required", remakes.map(id => remake_row(id, tickets[id]))))
+
+  totals = tally.of_tickets(tickets)
+  statuses = Status.all.map(status => "{status.name} {totals.statuses.get(status) else 0}")
+  verdicts = Verdict.all.map(kind => "{kind.name} {totals.verdicts.get(kind) else 0}")
+  out.add("  Tickets: {statuses.join(", ")}\n")
+  out.add("  Changes: {verdicts.join(", ")}\n")
+  out.add("  Spare dishes: {by_dish(totals.spare)}\n")
+  out.add("  Wasted dishes: {by_dish(totals.wasted)}\n")
+  out
+}
+
+fn oldest_first(tickets: Map<TicketId, Ticket>) -> List<TicketId> {
+  tickets.keys().sorted_by(id => tickets[id].placed)
+}
+
+fn listing(title: Str, rows: [List<Text>]) -> Text {
+  if rows.is_empty() { return "  {title}: none\n" }
+  lines = unicode.format_table(rows, [:left, :left, :left])
+  "  {title}:\n" + lines.lines().map(line => "    {line}\n").join("")
+}
+
+fn task_row(node: Node, task: Task) -> List<Text> {
+  ticket = node.tickets[task.ticket]
+  started = if ticket.plate_at(node.name) is some(at) { ticket.plates[at].steps.size } else { 0 }
+  what: Text = match task.work {
+    :start => "start {instruction_text(ticket.latest[started])}"
+    :finish => "finish"
+    :bin => if ticket.status() == :remake and ticket.station == node.name {
+      "bin, then remake"
+    } else {
+      "bin"
+    }
+  }
+
+  [task.ticket, ticket.dish, what]
+}
+
+// The reason for a remake is the amendment that spoiled the last good plate.
+fn remake_row(id: TicketId, ticket: Ticket) -> List<Text> {
+  last = ticket.plates.filter_map(plate => verdict.spoiler(ticket, plate)).max()
+    else panic("a plate is only wasted by an amendment")
+  [id, ticket.dish, "at {ticket.station}, since {amendment_text(ticket.amendments[last])}"]
+}
+
+fn by_dish(counts: Map<Text, Int>) -> Text {
+  if counts.is_empty() { return "0" }
+  parts = counts.keys().sorted().map(dish => "{dish} {counts[dish]}")
+  "{counts.values().sum()} ({parts.join(", ")})"
+}
+
+fn instruction_text(instruction: Instruction) -> Text { "{instruction.step}={instruction.choice}" }
+
+pub fn choices_text(choices: Choices) -> Text {
+  choices.map((step, choice) => "{step}={choice}").join(" ")
+}
+
+fn amendment_text(amendment: Amendment) -> Text {
+  match amendment.request {
+    :change(choices) => "{amendment.stamp.node} asked for {choices_text(choices)}"
+    :cancel => "{amendment.stamp.node} cancelled"
+  }
+}
