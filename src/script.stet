@@ -1,0 +1,133 @@
+// Reads a script, which sets up a kitchen and says what happens in it. README.md has the language.
+import ./kitchen { Incident, Roster }
+import ./node { Action, Role }
+import ./ticket { Order, Work }
+import ./version { Choices }
+import ./wireless { Faults, Loss, Percent }
+
+pub type Command = act(Text, Action) | incident(Incident) | show
+
+pub data Script { seed: u64 = 1, roster: Roster = Map(), commands: List<Command> = [] }
+
+pub data Mistake { line_number: Int, message: Text }
+
+type Invalid { message: Text }
+
+fn invalid(take message: Text) -> Invalid { Invalid { message } }
+
+// Fails with the first Mistake. In a script that's returned, every device that's named exists.
+pub fn parse(text: Str) -> Script {
+  var script = Script {}
+  for index, line in text.lines() {
+    script.add_line(line.cut('#').0) catch e {
+      fail Mistake { line_number: index + 1, message: e.message }
+    }
+  }
+
+  script
+}
+
+fn Script.add_line(edit self, line: Str) {
+  if line.char_list().any(c => c != '\t' and c.is_unsafe_to_print()) {
+    fail invalid("it has a control character")
+  }
+
+  words = line.words().list()
+  match words {
+    [] => {}
+    ["seed", number] => @seed = number.to_u64() else fail invalid("a seed is a whole number")
+    ["servers", _, ..] => for name in words[1..] { @declare(name, :server) }
+    ["stations", _, ..] => for name in words[1..] { @declare(name, :station) }
+    ["show"] => @commands.push(:show)
+    [first, ..] => {
+      command: Command = if first.strip_suffix(":") is some(name) {
+        :act(@device(name), @action(words[1..]))
+      } else {
+        :incident(@incident(words))
+      }
+
+      @commands.push(command)
+    }
+  }
+}
+
+fn Script.declare(edit self, name: Str, role: Role) {
+  if @roster.has(name) { fail invalid("there's already a device named {name}") }
+  @roster[name] = role
+}
+
+fn Script.device(self, name: Str) -> Text {
+  if not @roster.has(name) {
+    fail invalid("no server or station named {name} has been declared")
+  }
+
+  name
+}
+
+fn Script.action(self, words: [Str]) -> Action {
+  match words {
+    ["order", dish, "at", station, _, ..] => {
+      if @roster[@device(station)] != :station { fail invalid("{station} isn't a station") }
+      :order(Order { dish, station, choices: parse_choices(words[4..]) })
+    }
+    ["order", ..] => fail invalid("expected order DISH at STATION STEP=CHOICE...")
+    ["change", id, _, ..] => :amend(id, :change(parse_choices(words[2..])))
+    ["change", ..] => fail invalid("expected change TICKET STEP=CHOICE...")
+    ["cancel", id] => :amend(id, :cancel)
+    [verb, id] if Work.from_name(verb) is some(work) => :work(id, work)
+    else => fail invalid("expected order or change, or cancel, start, finish or bin and a ticket")
+  }
+}
+
+fn Script.incident(self, words: [Str]) -> Incident {
+  match words {
+    ["wait", ticks] => :wait(parse_count(ticks))
+    ["sync"] => :sync
+    ["wireless", ..] => :faults(parse_faults(words[1..]))
+    ["disconnect", _, ..] => :disconnect(words[1..].map(name => @device(name)))
+    ["connect", _, ..] => :connect(words[1..].map(name => @device(name)))
+    ["crash", name] => :crash(@device(name))
+    ["crash", name, "saving", kept] => :crash_while_saving(@device(name), parse_count(kept))
+    ["restart", name] => :restart(@device(name))
+    ["clock", name, error] => :set_clock(@device(name), parse_clock_error(error))
+    else => fail invalid("`{words.join(" ")}` isn't a command")
+  }
+}
+
+fn parse_choices(words: [Str]) -> Choices {
+  var choices = Map<Text, Text>()
+  for word in words {
+    (name, rest) = word.cut('=')
+    value = rest else ""
+    if name.is_empty() or value.is_empty() { fail invalid("expected NAME=VALUE, and not {word}") }
+    if choices.has(name) { fail invalid("{name} is given twice") }
+    choices[name] = value
+  }
+
+  choices
+}
+
+fn parse_faults(words: [Str]) -> Faults {
+  var faults = Faults {}
+  for name, value in parse_choices(words) {
+    count = parse_count(value)
+    match name {
+      "loss" => faults.loss = Loss.of(count) else fail invalid("loss is from 0 to 99")
+      "repeat" => faults.repeat = Percent.of(count) else fail invalid("repeat is from 0 to 100")
+      "delay" => faults.delay = count
+      else => fail invalid("expected loss, repeat or delay, and not {name}")
+    }
+  }
+
+  faults
+}
+
+fn parse_count(word: Str) -> Size {
+  if word.to_u64() is some(number) and Size.of(number) is some(count) { return count }
+  fail invalid("expected a number from 0 to 2^56, and not {word}")
+}
+
+fn parse_clock_error(word: Str) -> i32 {
+  if word.to_int() is some(number) and i32.of(number) is some(error) { return error }
+  fail invalid("expected a number from -2^31 to 2^31 - 1, and not {word}")
+}

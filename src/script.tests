@@ -1,0 +1,64 @@
+import ./helpers { choices }
+
+fn parse_line(line: Str) -> Command {
+  parse("servers ann\nstations grill oven\n{line}").commands[0]
+}
+
+fn mistake_in(line: Str) -> Text {
+  _ = parse_line(line) catch mistake {
+    expect mistake.line_number == 3
+    return mistake.message
+  }
+
+  "no mistake"
+}
+
+test "comments, blank lines and the lines that set up the kitchen" {
+  expect parse("# Friday\r\n\n  seed 7\nservers\tann bo  # two\nstations grill\n") == Script {
+    seed: 7,
+    roster: Map.of_pairs<Text, Role>([("ann", :server), ("bo", :server), ("grill", :station)]),
+  }
+}
+
+test "an order keeps its steps in the order they're written" {
+  expect parse_line("ann: order crêpe at oven z=1 a=2") is :act("ann", :order(order))
+    and (order.dish, order.station) == ("crêpe", "oven")
+    and order.choices.keys() == ["z", "a"]
+}
+
+test parse_line {
+  "ann: change bo-1 a=1 b=2" => :act("ann", :amend("bo-1", :change(choices("a=1 b=2"))))
+  "ann: cancel bo-1"         => :act("ann", :amend("bo-1", :cancel))
+  "oven: bin bo-1"           => :act("oven", :work("bo-1", :bin))
+  "wait 3"                   => :incident(:wait(3))
+  "sync"                     => :incident(:sync)
+  "wireless delay=2 loss=99" => :incident(:faults(Faults { loss: 99, repeat: 0, delay: 2 }))
+  "wireless"                 => :incident(:faults(Faults { loss: 0, repeat: 0, delay: 0 }))
+  "disconnect ann oven"      => :incident(:disconnect(["ann", "oven"]))
+  "connect oven"             => :incident(:connect(["oven"]))
+  "crash ann"                => :incident(:crash("ann"))
+  "crash ann saving 0"       => :incident(:crash_while_saving("ann", 0))
+  "restart ann"              => :incident(:restart("ann"))
+  "clock ann -30"            => :incident(:set_clock("ann", -30))
+  "show"                     => :show
+}
+
+test mistake_in {
+  "servers grill"              => "there's already a device named grill"
+  "crash bo"                   => "no server or station named bo has been declared"
+  "bo: cancel ann-1"           => "no server or station named bo has been declared"
+  "ann: order soup at ann a=1" => "ann isn't a station"
+  "ann: order soup at grill"   => "expected order DISH at STATION STEP=CHOICE..."
+  "ann: change ann-1"          => "expected change TICKET STEP=CHOICE..."
+  "ann: change ann-1 a="       => "expected NAME=VALUE, and not a="
+  "ann: change ann-1 a=1 a=2"  => "a is given twice"
+  "ann:"                       => "expected order or change, or cancel, start, finish or bin and a ticket"
+  "wireless loss=100"          => "loss is from 0 to 99"
+  "wireless repeat=101"        => "repeat is from 0 to 100"
+  "wireless fog=1"             => "expected loss, repeat or delay, and not fog"
+  "wait -1"                    => "expected a number from 0 to 2^56, and not -1"
+  "clock ann 2147483648"       => "expected a number from -2^31 to 2^31 - 1, and not 2147483648"
+  "seed x"                     => "a seed is a whole number"
+  "sync now"                   => "`sync now` isn't a command"
+  "servers b\u{1b}o"           => "it has a control character"
+}
