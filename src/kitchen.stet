@@ -55,7 +55,7 @@ fn Kitchen.tick(edit self) {
   for from, device in @devices {
     message = device.call() else continue
     for to, _ in @devices {
-      if to != from { @wireless.send(Packet { from, to, message }) }
+      if to != from { @wireless.send(Packet { from, to, message: copy message }) }
     }
   }
 

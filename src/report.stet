@@ -1,6 +1,6 @@
 // Puts what nodes know into words.
 import unicode
-import ./event { TicketId }
+import ./event { Event, TicketId }
 import ./kitchen { Kitchen }
 import ./node { Node, Task }
 import ./tally
@@ -61,9 +61,8 @@ fn listing(title: Str, rows: [List<Text>]) -> Text {
 
 fn task_row(node: Node, task: Task) -> List<Text> {
   ticket = node.tickets[task.ticket]
-  started = if ticket.plate_at(node.name) is some(at) { ticket.plates[at].steps.size } else { 0 }
   what: Text = match task.work {
-    :start => "start {instruction_text(ticket.latest[started])}"
+    :start => "start {instruction_text(ticket.latest[steps_started(ticket, node.name)])}"
     :finish => "finish"
     :bin => if ticket.status() == :remake and ticket.station == node.name {
       "bin, then remake"
@@ -86,6 +85,27 @@ fn by_dish(counts: Map<Text, Int>) -> Text {
   if counts.is_empty() { return "0" }
   parts = counts.keys().sorted().map(dish => "{dish} {counts[dish]}")
   "{counts.values().sum()} ({parts.join(", ")})"
+}
+
+// Describes an event that the node has just made.
+pub fn event_text(node: Node, event: Event) -> Text {
+  id = event.ticket
+  match event.fact {
+    :ordered(order) =>
+      "ordered {id}, {order.dish} at {order.station}: {choices_text(order.choices)}"
+    :amended(:change(choices)) => "changed {id}: {choices_text(choices)}"
+    :amended(:cancel) => "cancelled {id}"
+    :worked(:start, saw) => {
+      step = steps_started(node.tickets[id], node.name) - 1
+      "started {id}: {instruction_text(saw[step])}"
+    }
+    :worked(:finish, _) => "finished {id}"
+    :worked(:bin, _) => "binned {id}"
+  }
+}
+
+fn steps_started(ticket: Ticket, station: Str) -> Size {
+  if ticket.plate_at(station) is some(at) { ticket.plates[at].steps.size } else { 0 }
 }
 
 fn instruction_text(instruction: Instruction) -> Text { "{instruction.step}={instruction.choice}" }
