@@ -2,6 +2,7 @@
 import server/scenarios { CommandResult, run_command, start_command }
 
 const toppings: [u8] = embed "../examples/toppings.txt"
+const spare: [u8] = embed "../examples/spare.txt"
 
 fn with_tool(scene: fn()) {
   scenarios.run(main, autostart: false, files: [("toppings", toppings.utf8_lossy())], scene)
@@ -39,6 +40,36 @@ test "the spec's story" with scenarios {
     """
   with_tool(() => {
     expect run_command("run toppings") == CommandResult { stdout: expected }
+  })
+}
+
+test "two stations make the same dish" with scenarios {
+  expected = """
+    ann: ordered ann-1, melt at grill: cheese=swiss
+    oven: started ann-1: cheese=swiss
+    grill: started ann-1: cheese=swiss
+    grill: finished ann-1
+    oven: finished ann-1
+    Tickets at ann
+      ann-1, melt at grill, cheese=swiss: ready
+        plate at oven: spare
+          started cheese, seeing cheese=swiss
+          finished
+        plate at grill: fills the order
+          started cheese, seeing cheese=swiss
+          finished
+    As known at grill, oven
+      Queue at grill: none
+      Queue at oven: none
+      Remakes required: none
+      Tickets: waiting 0, cooking 0, ready 1, remake 0, cancelled 0
+      Changes: update 0, remake 0, waste 0
+      Spare dishes: 1 (melt 1)
+      Wasted dishes: 0
+
+    """
+  with_tool(() => {
+    expect run_command("run", input: spare.utf8_lossy()) == CommandResult { stdout: expected }
   })
 }
 

@@ -16,6 +16,7 @@ pub fn play<E>(script: Script, print: fn(Str) fails E) {
       }
       :incident(incident) => kitchen.undergo(incident)
       :show => print(report.stations(kitchen))
+      :tickets(name) => print(report.tickets_at(kitchen.devices[name]))
     }
   }
 

@@ -1,12 +1,15 @@
 // Puts what nodes know into words.
 import unicode
+import ./device { Device }
+import ./fate { Fate }
+import ./plate { Plate }
 import ./event { Event, TicketId }
 import ./kitchen { Kitchen }
 import ./node { Node, Task }
 import ./tally
 import ./ticket { Amendment, Status, Ticket }
 import ./verdict { Verdict }
-import ./version { Choices, Instruction }
+import ./version { Choices, Instruction, Version }
 
 // Shows the stations' queues, remakes and waste, each from its own copy of the tickets. Stations
 // that have heard the same things share a section.
@@ -86,6 +89,48 @@ fn by_dish(counts: Map<Text, Int>) -> Text {
   parts = counts.keys().sorted().map(dish => "{dish} {counts[dish]}")
   "{counts.values().sum()} ({parts.join(", ")})"
 }
+
+// Shows one device's copy of every ticket, with each change's verdict and each plate's fate.
+pub fn tickets_at(device: Device) -> Text {
+  node = device.node else return "{device.name} is down\n"
+  if node.tickets.is_empty() { return "Tickets at {node.name}: none\n" }
+  stories = oldest_first(node.tickets).map(id => ticket_text(id, node.tickets[id]))
+  "Tickets at {node.name}\n" + stories.join("")
+}
+
+fn ticket_text(id: Str, ticket: Ticket) -> Text {
+  var out = "  {id}, {ticket.dish} at {ticket.station}, {version_text(ticket.latest)}: "
+  out.add("{ticket.status().name}\n")
+  for at, judged in verdict.of_amendments(ticket) {
+    out.add("    {amendment_text(ticket.amendments[at])}: {judged.name}\n")
+  }
+
+  for at, plate_fate in fate.of_plates(ticket) {
+    out.add(plate_text(ticket.plates[at], plate_fate))
+  }
+
+  out
+}
+
+table fate_text(plate_fate: Fate) -> Str {
+  :fills_order => "fills the order"
+  :cooking     => "cooking"
+  :spare       => "spare"
+  :wasted      => "wasted"
+}
+
+fn plate_text(plate: Plate, plate_fate: Fate) -> Text {
+  var out = "    plate at {plate.station}: {fate_text(plate_fate)}\n"
+  for step, saw in plate.steps {
+    out.add("      started {saw[step].step}, seeing {version_text(saw)}\n")
+  }
+
+  if plate.is_finished() { out.add("      finished\n") }
+  if plate.binned is not none { out.add("      binned\n") }
+  out
+}
+
+fn version_text(version: Version) -> Text { version.map(instruction_text).join(" ") }
 
 // Describes an event that the node has just made.
 pub fn event_text(node: Node, event: Event) -> Text {

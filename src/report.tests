@@ -61,3 +61,39 @@ test "a station shows only what it has heard, and nothing while it's down" {
 
     """
 }
+
+test "a device's tickets show each verdict, each fate and what each cook saw" {
+  var kitchen = busy_kitchen()
+  kitchen.undergo(:sync)
+  _ = kitchen.act("grill", :work("ann-3", :bin))
+  _ = kitchen.act("grill", :work("ann-4", :start))
+  expect tickets_at(kitchen.devices["grill"]) == """
+    Tickets at grill
+      ann-1, burger at grill, patty=medium toppings=none: remake
+        ann asked for toppings=none: remake
+        plate at grill: wasted
+          started patty, seeing patty=medium toppings=onion
+          started toppings, seeing patty=medium toppings=onion
+          finished
+      ann-2, slider at grill, patty=medium toppings=onion: ready
+        plate at grill: spare
+          started patty, seeing patty=medium toppings=onion
+        plate at oven: fills the order
+          started patty, seeing patty=medium toppings=onion
+          started toppings, seeing patty=medium toppings=onion
+          finished
+      ann-3, melt at grill, patty=medium toppings=onion: cancelled
+        ann cancelled: waste
+        plate at grill: wasted
+          started patty, seeing patty=medium toppings=onion
+          binned
+      ann-4, burger at grill, patty=rare toppings=onion: cooking
+        ann asked for patty=rare: update
+        plate at grill: cooking
+          started patty, seeing patty=rare toppings=onion
+
+    """
+  kitchen.undergo(:crash("grill"))
+  expect tickets_at(kitchen.devices["grill"]) == "grill is down\n"
+  expect tickets_at(Device("bo", :server)) == "Tickets at bo: none\n"
+}

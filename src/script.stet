@@ -5,7 +5,7 @@ import ./ticket { Order, Work }
 import ./version { Choices }
 import ./wireless { Faults, Loss, Percent }
 
-pub type Command = act(Text, Action) | incident(Incident) | show
+pub type Command = act(Text, Action) | incident(Incident) | show | tickets(Text)
 
 pub data Script { seed: u64 = 1, roster: Roster = Map(), commands: List<Command> = [] }
 
@@ -39,6 +39,7 @@ fn Script.add_line(edit self, line: Str) {
     ["servers", _, ..] => for name in words[1..] { @declare(name, :server) }
     ["stations", _, ..] => for name in words[1..] { @declare(name, :station) }
     ["show"] => @commands.push(:show)
+    ["tickets", name] => @commands.push(:tickets(@device(name)))
     [first, ..] => {
       command: Command = if first.strip_suffix(":") is some(name) {
         :act(@device(name), @action(words[1..]))

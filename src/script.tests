@@ -41,6 +41,7 @@ test parse_line {
   "restart ann"              => :incident(:restart("ann"))
   "clock ann -30"            => :incident(:set_clock("ann", -30))
   "show"                     => :show
+  "tickets ann"              => :tickets("ann")
 }
 
 test mistake_in {
