@@ -131,3 +131,15 @@ test "a reader that goes away ends the tool with 141" with scenarios {
     expect process.wait_for_exit(1m) == 141
   })
 }
+
+test "a simulated shift depends only on its options, and ends with the stations agreeing"
+    with scenarios {
+  with_tool(() => {
+    shift = run_command("simulate --seed 3 --orders 10")
+    expect shift.exit_code == 0 and shift.stdout.contains("\nAs known at grill, fryer, salad\n")
+    expect run_command("simulate --seed 3 --orders 10") == shift
+    expect run_command("simulate --seed 4 --orders 10") != shift
+    expect run_command("simulate --orders 10 --finish").stdout.contains("waiting 0, cooking 0")
+    expect run_command("simulate --loss 100").exit_code == 2
+  })
+}

@@ -10,6 +10,11 @@ import ./tally
 import ./ticket { Amendment, Status, Ticket }
 import ./verdict { Verdict }
 import ./version { Choices, Instruction, Version }
+import ./wireless { Wireless }
+
+pub fn network(wireless: Wireless) -> Text {
+  "Messages: sent {wireless.sent}, lost {wireless.lost}\n"
+}
 
 // Shows the stations' queues, remakes and waste, each from its own copy of the tickets. Stations
 // that have heard the same things share a section.
