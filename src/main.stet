@@ -21,6 +21,7 @@ data Simulation {
   repeat: Percent = 5,  // the percentage of messages that are sent twice
   delay: Size = 3,      // how many ticks a message may be late
   finish: Bool,         // cook on after the last order, until every queue is empty
+  script: Bool,         // print the shift as a script for `run`, in place of the report
 }
 
 Command is cli.Cli
@@ -53,6 +54,7 @@ fn simulate_shift(options: Simulation) -> u8 {
   shift.take_orders(options.orders)
   if options.finish { shift.finish() } else { shift.recover() }
 
+  if options.script { return print(add => add(script.write(shift.script))) }
   print(add => add(report.network(shift.kitchen.wireless) + report.stations(shift.kitchen)))
 }
 

@@ -143,3 +143,14 @@ test "a simulated shift depends only on its options, and ends with the stations 
     expect run_command("simulate --loss 100").exit_code == 2
   })
 }
+
+test "a shift's script plays to the same report" (seed: u64) with scenarios {
+  with_tool(() => {
+    options = "--seed {seed} --orders 12 --loss 50"
+    (_, some(report)) = run_command("simulate {options}").stdout.cut('\n') else panic("no report")
+    played = run_command("run", input: run_command("simulate {options} --script").stdout)
+    expect played.exit_code == 0
+      and report.starts_with("As known")
+      and played.stdout.ends_with(report)
+  })
+}

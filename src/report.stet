@@ -9,7 +9,7 @@ import ./node { Node, Task }
 import ./tally
 import ./ticket { Amendment, Status, Ticket }
 import ./verdict { Verdict }
-import ./version { Choices, Instruction, Version }
+import ./version { Instruction, Version, choices_text }
 import ./wireless { Wireless }
 
 pub fn network(wireless: Wireless) -> Text {
@@ -159,10 +159,6 @@ fn steps_started(ticket: Ticket, station: Str) -> Size {
 }
 
 fn instruction_text(instruction: Instruction) -> Text { "{instruction.step}={instruction.choice}" }
-
-pub fn choices_text(choices: Choices) -> Text {
-  choices.map((step, choice) => "{step}={choice}").join(" ")
-}
 
 fn amendment_text(amendment: Amendment) -> Text {
   match amendment.request {

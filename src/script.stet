@@ -1,8 +1,9 @@
-// Reads a script, which sets up a kitchen and says what happens in it. README.md has the language.
+// Reads and writes a script, which sets up a kitchen and says what happens in it. README.md has the
+// language.
 import ./kitchen { Incident, Roster }
 import ./node { Action, Role }
 import ./ticket { Order, Work }
-import ./version { Choices }
+import ./version { Choices, choices_text }
 import ./wireless { Faults, Loss, Percent }
 
 pub type Command = act(Text, Action) | incident(Incident) | show | tickets(Text)
@@ -131,4 +132,48 @@ fn parse_count(word: Str) -> Size {
 fn parse_clock_error(word: Str) -> i32 {
   if word.to_int() is some(number) and i32.of(number) is some(error) { return error }
   fail invalid("expected a number from -2^31 to 2^31 - 1, and not {word}")
+}
+
+// Writes a script as `parse` reads it.
+pub fn write(script: Script) -> Text {
+  var out = "seed {script.seed}\n"
+  for role in Role.all {
+    names = script.roster.keys().filter(name => script.roster[name] == role)
+    if not names.is_empty() { out.add("{role.name}s {names.join(" ")}\n") }
+  }
+
+  for command in script.commands { out.add("{command_line(command)}\n") }
+  out
+}
+
+fn command_line(command: Command) -> Text {
+  match command {
+    :act(name, action) => "{name}: {action_words(action)}"
+    :incident(incident) => incident_line(incident)
+    :show => "show"
+    :tickets(name) => "tickets {name}"
+  }
+}
+
+fn action_words(action: Action) -> Text {
+  match action {
+    :order(order) => "order {order.dish} at {order.station} {choices_text(order.choices)}"
+    :amend(id, :change(choices)) => "change {id} {choices_text(choices)}"
+    :amend(id, :cancel) => "cancel {id}"
+    :work(id, work) => "{work.name} {id}"
+  }
+}
+
+fn incident_line(incident: Incident) -> Text {
+  match incident {
+    :wait(ticks) => "wait {ticks}"
+    :sync => "sync"
+    :faults(faults) => "wireless loss={faults.loss} repeat={faults.repeat} delay={faults.delay}"
+    :disconnect(names) => "disconnect {names.join(" ")}"
+    :connect(names) => "connect {names.join(" ")}"
+    :crash(name) => "crash {name}"
+    :crash_while_saving(name, kept) => "crash {name} saving {kept}"
+    :restart(name) => "restart {name}"
+    :set_clock(name, error) => "clock {name} {error}"
+  }
 }

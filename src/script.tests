@@ -63,3 +63,28 @@ test mistake_in {
   "sync now"                   => "`sync now` isn't a command"
   "servers b\u{1b}o"           => "it has a control character"
 }
+
+test "every kind of line is written as it was read" {
+  text = """
+    seed 18446744073709551615
+    servers ann bo
+    stations grill
+    wireless loss=1 repeat=2 delay=3
+    ann: order burger at grill patty=rare cheese=none
+    bo: change ann-1 cheese=swiss
+    bo: cancel ann-1
+    grill: finish ann-1
+    disconnect ann bo
+    connect ann
+    crash bo
+    crash ann saving 2
+    restart bo
+    clock bo -4
+    wait 5
+    sync
+    tickets bo
+    show
+
+    """
+  expect write(parse(text)) == text
+}

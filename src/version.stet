@@ -10,6 +10,10 @@ pub type Version = List<Instruction> where it.size > 0
 // A choice for each step that an order or a change names.
 pub type Choices = Map<Text, Text>
 
+pub fn choices_text(choices: Choices) -> Text {
+  choices.map((step, choice) => "{step}={choice}").join(" ")
+}
+
 pub fn first(choices: Choices, stamp: Stamp) -> Version {
   choices.map((step, choice) => Instruction { step, choice, since: stamp })
 }
