@@ -1,0 +1,140 @@
+// Has two servers and two stations fight over a few tickets while everything fails, and checks the
+// rules in NOTES.md on every node after every move.
+import random
+import ./device { Device }
+import ./event { Event }
+import ./fate
+import ./helpers { choices }
+import ./kitchen { Incident, Kitchen }
+import ./model
+import ./node { Action, Node, Role }
+import ./tally
+import ./ticket { Order, Ticket, Work }
+import ./verdict
+import ./wireless { Faults }
+
+const names: List<Text> = ["ann", "bo", "grill", "oven"]
+
+type Chaos { kitchen: Kitchen, rng: random.Rng, confirmed: List<Event> = [], interrupted: Int = 0 }
+
+fn Chaos.new(seed: u64) -> Chaos {
+  roster = Map.of_pairs<Text, Role>([
+    ("ann", :server),
+    ("bo", :server),
+    ("grill", :station),
+    ("oven", :station),
+  ])
+  var chaos = Chaos { kitchen: Kitchen(roster, seed), rng: random.stream(seed, 1) }
+  for server in names[..2] { chaos.order(server) }
+  chaos.kitchen.undergo(:sync)
+  chaos.kitchen.undergo(:faults(Faults { loss: 30, repeat: 30, delay: 3 }))
+  chaos
+}
+
+fn Chaos.pick(edit self, words: Str) -> Text {
+  @rng.choice(words.words().list()) else panic("there are words")
+}
+
+fn Chaos.act(edit self, name: Str, action: Action) {
+  match @kitchen.act(name, action) {
+    :confirmed(event) => @confirmed.push(event)
+    :interrupted => @interrupted += 1
+    :refused(_) | :down => {}
+  }
+}
+
+fn Chaos.order(edit self, server: Str) {
+  station = @pick("grill oven")
+  @act(server, :order(Order { dish: "burger", station, choices: choices("patty=a toppings=a") }))
+}
+
+fn Chaos.move(edit self) {
+  server = @pick("ann bo")
+  station = @pick("grill oven")
+  id = @pick("ann-1 ann-1 ann-1 bo-1 bo-1 ann-2")
+  match @rng.below(100) {
+    0..=1 => @order(server)
+    2 => @act(server, :amend(id, :cancel))
+    3..=14 => {
+      text = @pick("patty=a patty=b toppings=a toppings=b toppings=c patty=b,toppings=a")
+      @act(server, :amend(id, :change(choices(text.replace(",", " ")))))
+    }
+    15..=54 => for work in [Work.bin, :finish, :start] { @act(station, :work(id, work)) }
+    55..=79 => @kitchen.undergo(:wait(2))
+    else => @kitchen.undergo(@trouble())
+  }
+}
+
+fn Chaos.trouble(edit self) -> Incident {
+  name = @pick("ann bo grill oven")
+  match @rng.below(12) {
+    0 => :disconnect([name])
+    1 => :disconnect([name, @pick("ann bo grill oven")])
+    2..=4 => :connect([name])
+    5 => :crash(name)
+    6 => :crash_while_saving(name, @rng.below(3))
+    7 => :set_clock(name, i32(@rng.between(-60, 60)))
+    else => :restart(name)
+  }
+}
+
+fn check_against_model(node: Node, disk: [Event]) {
+  orders = disk.filter(event => event.fact is :ordered(_)).sorted_by(event => event.stamp)
+  expect node.tickets.size == orders.size
+  var queue = List<(Text, Text)>(), fates = List<Text>()
+  for order in orders {
+    ticket = node.tickets[order.ticket]
+    expected = model.replay(disk, order.ticket)
+    expected_fates = List.filled_by(expected.plates.size, at => expected.fate(at))
+    expect ticket.latest.map(instruction => instruction.choice) == expected.wanted
+    expect ticket.status().name == expected.status()
+    expect fate.of_plates(ticket).map(found => Text(found.name)) == expected_fates
+    check_verdicts(ticket)
+    if expected.task(node.name) is some(work) { queue.push((order.ticket, work)) }
+    fates.append(expected_fates)
+  }
+
+  expect node.queue().map(task => (task.ticket, Text(task.work.name))) == queue
+  totals = tally.of_tickets(node.tickets)
+  expect totals.wasted.values().sum() == fates.count(found => found == "wasted")
+  expect totals.spare.values().sum() == fates.count(found => found == "spare")
+}
+
+// Every wasted plate is blamed on something, and nothing is blamed without a wasted plate.
+fn check_verdicts(ticket: Ticket) {
+  verdicts = verdict.of_amendments(ticket)
+  for plate in ticket.plates {
+    expect (verdict.spoiler(ticket, plate) is none) == ticket.can_use(plate)
+  }
+
+  wasted = ticket.plates.count(plate => not ticket.can_use(plate))
+  expect verdicts.count(found => found != :update) <= wasted
+  if ticket.status() == :remake { expect verdicts.has(:remake) }
+  for at, amendment in ticket.amendments {
+    if amendment.request is :cancel { expect verdicts[at] != :remake }
+  }
+}
+
+fn running(device: Device) -> read Node { device.node else panic("it has been restarted") }
+
+test "every node matches the model throughout, and all agree in the end with nothing lost" (
+  seed: u64,
+) {
+  var chaos = Chaos(seed)
+  for _ in 0..120 {
+    chaos.move()
+    for _, device in chaos.kitchen.devices {
+      if device.node is some(node) { check_against_model(node, device.disk) }
+    }
+  }
+
+  chaos.kitchen.undergo(:connect(names))
+  for name in names { chaos.kitchen.undergo(:restart(name)) }
+  chaos.kitchen.undergo(:sync)
+  for _, device in chaos.kitchen.devices {
+    check_against_model(running(device), device.disk)
+    expect running(device).tickets == running(chaos.kitchen.devices["ann"]).tickets
+    expect chaos.confirmed.all(event => device.disk.count(saved => saved == event) == 1)
+    expect device.disk.size <= chaos.confirmed.size + chaos.interrupted
+  }
+}
