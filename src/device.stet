@@ -18,6 +18,10 @@ pub type Device {
   pub readonly node: Node?,  // This is none while the device is down.
   fails_after: Size? = none,
 }
+  // Nothing that's saved is ever changed or removed.
+  claim every method {
+    @disk.size >= old @disk.size and @disk[..old @disk.size] == old @disk
+  }
 
 pub fn Device.new(name: Str, role: Role) -> Device { Device { name, role, node: Node(name, role) } }
 
@@ -46,7 +50,6 @@ pub fn Device.restart(edit self) {
 // power failed.
 fn Device.save_and_merge(edit self, take events: List<Event>) -> Bool {
   claim if result { @disk == old @disk + old events }
-  claim @disk.size >= old @disk.size and @disk[..old @disk.size] == old @disk
 
   if @fails_after is some(kept) {
     @disk.extend(events.first_items(kept))

@@ -78,6 +78,12 @@ pub fn Ticket.plate_at(self, station: Str) -> Size? {
 pub fn Ticket.record(edit self, work: Work, saw: Version, stamp: Stamp) {
   require saw.size == @latest.size
 
+  // Cooking never changes what the guest asked for, and a step keeps the version that its cook saw.
+  claim @latest == old @latest and @is_cancelled == old @is_cancelled
+  claim if work == :start {
+    @plate_at(stamp.node) is some(own) and @plates[own].steps.last() == saw
+  }
+
   at = @plate_at(stamp.node) else {
     if work is not :start { panic("a station only finishes or bins a plate that it has") }
     @plates.insert(@plates.count(other => other.begun < stamp), Plate(saw, stamp))
