@@ -135,7 +135,7 @@ fn Shift.serve(edit self, name: Str) {
     order = Order { dish: dish.name, station: dish.station, choices }
     if @act(name, :order(order)) is :confirmed(event) { @orders.push(event.ticket) }
   } else if @happens(:change) and @pick_recent(name) is some(id) {
-    latest = (@node(name) else return).tickets[id].latest
+    latest = (@node(name) else panic("it has just picked a ticket")).tickets[id].latest
     step = latest[@rng.below(latest.size)].step
     _ = @act(name, :amend(id, :change(Map.of_pairs([(step, @pick_choice(step))]))))
   } else if @happens(:cancel) and @pick_recent(name) is some(id) {
