@@ -12,3 +12,19 @@
 4. No order is forgotten: until it's ready or cancelled, it's in a station's queue.
 5. Nothing that a handheld or a screen has confirmed is lost or counted twice, whatever the wireless does and whoever crashes.
 6. Nodes that have heard the same things show the same tickets, remakes and waste, in whatever order they heard them.
+
+## Other rules
+- Changes to different steps are all kept. Of two changes to one step, one made after seeing the other wins. Otherwise the later by its handheld's clock does, and then the later name.
+- A change can't add or remove a step. Leaving something off is a choice, such as `cheese=none`.
+- A cancellation is final, and beats any change or cooking that crosses it.
+- One wrong step spoils the whole plate, and its cook has to bin it before starting again. A good plate can't be binned.
+- Undoing a change saves a spoiled plate, unless it has been binned.
+- A spoiled plate counts as wasted at once, whether or not it's finished or binned. Spares are counted apart, and become waste if the dish is then changed or cancelled.
+- Any station may take on a dish that isn't ready. A new order or a remake is queued at the station that the order names.
+- The good plate that was finished first fills the order. Until one is, the one with the most steps leads, and then the oldest. The others are spare even if unfinished. They leave their queues, but their cooks may carry on until the dish is ready.
+- A plate is blamed on the first change that left it wrong for good, or on the cancellation if that came first. Every other change is an update, even one that a later change has replaced.
+- A change that spoils a plate is waste and not a remake if an earlier plate can carry on, or if the dish is cancelled before another is begun. Cancelling a dish that nobody has started is an update.
+- Verdicts and tallies follow what a node knows now, so late news can revise them.
+- "Remakes required" lists a dish until its new plate is started. Queues and lists have the oldest order first.
+- An action that's cut off by a crash isn't confirmed, but may have been saved. So `simulate --orders N`, which counts confirmed orders, may end with a few more tickets.
+- `simulate` ends by reconnecting and restarting every device, and waiting until they agree.
