@@ -12,18 +12,24 @@ fn choice_for(amendment: Amendment, step: Str) -> Text? {
   choices.get(step)
 }
 
-// Returns the change from which a started step has been wrong ever since. A binned plate is judged
-// as of its binning, since undoing a change doesn't bring it back.
+// Whether an amendment is too late to put a step right, because the cook binned the plate over an
+// earlier instruction for that step.
+fn is_too_late(amendment: Amendment, plate: Plate, step: Size) -> Bool {
+  plate.binned is some(saw)
+    and saw[step].choice != plate.made(step)
+    and saw[step].since < amendment.stamp
+}
+
+// Returns the change from which a started step has been wrong ever since.
 fn spoiler_of_step(ticket: Ticket, plate: Plate, step: Size) -> Size? {
   claim if result is some(at) {
     at < ticket.amendments.size
       and choice_for(ticket.amendments[at], ticket.latest[step].step) is not none
   }
 
-  until = if plate.binned is some(saw) { saw[step].since } else { ticket.latest[step].since }
   var spoiler: Size? = none
   for at, amendment in ticket.amendments {
-    if amendment.stamp > until { break }
+    if is_too_late(amendment, plate, step) { break }
     choice = choice_for(amendment, ticket.latest[step].step) else continue
     spoiler = if choice == plate.made(step) { none } else { spoiler else at }
   }

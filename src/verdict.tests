@@ -66,3 +66,18 @@ test "spoiling one plate is waste and no remake, if another can carry on" {
   change(edit ticket, 6, "patty=rare")
   expect of_amendments(ticket) == [:waste, :remake]
 }
+
+test "a plate that's binned for one change is blamed on an earlier one that its cook hadn't heard" {
+  is_undone = each(false, true)
+  var ticket = burger()
+  cook(edit ticket, 1, "grill", [:start, :start])
+  cook(edit ticket, 3, "oven", [:start])
+  change(edit ticket, 5, "toppings=none")
+  cook(edit ticket, 6, "grill", [:bin])
+  change(edit ticket, 4, "patty=rare")
+  if is_undone { change(edit ticket, 7, "patty=medium") }
+
+  // The new patty spoils both plates. Once it's undone, the oven's can carry on.
+  expected: List<Verdict> = if is_undone { [:update, :waste, :update] } else { [:remake, :update] }
+  expect of_amendments(ticket) == expected
+}
