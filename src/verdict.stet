@@ -78,12 +78,14 @@ pub fn of_amendments(ticket: Ticket) -> List<Verdict> {
 }
 
 fn judge(ticket: Ticket, spoilers: [Size?], at: Size) -> Verdict {
-  if not spoilers.has(at) { return :update }
-
-  // Plates are in the order that they were begun, so this is the oldest that outlasted it.
+  // Plates are in the order that they were begun, so these are the oldest that it spoiled, and the
+  // oldest that outlasted it.
+  lost = spoilers.find(at) else return :update
   survivor = spoilers.find_where(spoiler => spoiler is not some(other) or other > at) else {
     return if ticket.is_cancelled { :waste } else { :remake }
   }
 
-  if ticket.plates[survivor].begun < ticket.amendments[at].stamp { :waste } else { :remake }
+  // A cook who hasn't heard of a change can begin a plate after it, and after the right one.
+  is_earlier = survivor < lost or ticket.plates[survivor].begun < ticket.amendments[at].stamp
+  if is_earlier { :waste } else { :remake }
 }

@@ -1,4 +1,5 @@
 import ./helpers { burger, cancel, change, cook, whole_burger }
+import ./stamp { Stamp }
 
 fn burger_with_patty_on() -> Ticket {
   var ticket = burger()
@@ -80,4 +81,14 @@ test "a plate that's binned for one change is blamed on an earlier one that its 
   // The new patty spoils both plates. Once it's undone, the oven's can carry on.
   expected: List<Verdict> = if is_undone { [:update, :waste, :update] } else { [:remake, :update] }
   expect of_amendments(ticket) == expected
+}
+
+test "a stale plate is waste if the right one was begun before it, and a remake if after" {
+  is_right_first = each(false, true)
+  var ticket = burger()
+  change(edit ticket, 1, "patty=rare")
+  cook(edit ticket, 3, "grill", whole_burger)
+  time = if is_right_first { 4 } else { 2 }
+  ticket.record(:start, burger().latest, Stamp { time, node: "oven" })
+  expect of_amendments(ticket) == [if is_right_first { :waste } else { :remake }]
 }
