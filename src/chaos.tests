@@ -1,16 +1,13 @@
 // Has two servers and two stations fight over a few tickets while everything fails, and checks the
 // rules in NOTES.md on every node after every move.
 import random
+import ./checks { check_against_model }
 import ./device { Device }
 import ./event { Event }
-import ./fate
 import ./helpers { choices }
 import ./kitchen { Incident, Kitchen }
-import ./model
 import ./node { Action, Node, Role }
-import ./tally
-import ./ticket { Order, Ticket, Work }
-import ./verdict
+import ./ticket { Order, Work }
 import ./wireless { Faults }
 
 const names: List<Text> = ["ann", "bo", "grill", "oven"]
@@ -75,43 +72,6 @@ fn Chaos.trouble(edit self) -> Incident {
     6 => :crash_while_saving(name, @rng.below(3))
     7 => :set_clock(name, i32(@rng.between(-60, 60)))
     else => :restart(name)
-  }
-}
-
-fn check_against_model(node: Node, disk: [Event]) {
-  orders = disk.filter(event => event.fact is :ordered(_)).sorted_by(event => event.stamp)
-  expect node.tickets.size == orders.size
-  var queue = List<(Text, Text)>(), fates = List<Text>()
-  for order in orders {
-    ticket = node.tickets[order.ticket]
-    expected = model.replay(disk, order.ticket)
-    expected_fates = List.filled_by(expected.plates.size, at => expected.fate(at))
-    expect ticket.latest.map(instruction => instruction.choice) == expected.wanted
-    expect ticket.status().name == expected.status()
-    expect fate.of_plates(ticket).map(found => Text(found.name)) == expected_fates
-    check_verdicts(ticket)
-    if expected.task(node.name) is some(work) { queue.push((order.ticket, work)) }
-    fates.append(expected_fates)
-  }
-
-  expect node.queue().map(task => (task.ticket, Text(task.work.name))) == queue
-  totals = tally.of_tickets(node.tickets)
-  expect totals.wasted.values().sum() == fates.count(found => found == "wasted")
-  expect totals.spare.values().sum() == fates.count(found => found == "spare")
-}
-
-// Every wasted plate is blamed on something, and nothing is blamed without a wasted plate.
-fn check_verdicts(ticket: Ticket) {
-  verdicts = verdict.of_amendments(ticket)
-  for plate in ticket.plates {
-    expect (verdict.spoiler(ticket, plate) is none) == ticket.can_use(plate)
-  }
-
-  wasted = ticket.plates.count(plate => not ticket.can_use(plate))
-  expect verdicts.count(found => found != :update) <= wasted
-  if ticket.status() == :remake { expect verdicts.has(:remake) }
-  for at, amendment in ticket.amendments {
-    if amendment.request is :cancel { expect verdicts[at] != :remake }
   }
 }
 

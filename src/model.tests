@@ -2,18 +2,25 @@
 // the code's rules.
 import ./event { Event }
 import ./stamp { Stamp }
+import ./version { Version }
 
 pub data ModelPlate {
   station: Text,
+  begun: Stamp,
   made: List<Text> = [],
   finished: Stamp? = none,
   is_binned: Bool = false,
+  seen: List<Version> = [],  // What the cook saw each time that they did something.
 }
+
+// A change or a cancellation, and what the guest wanted after it.
+pub data ModelChange { stamp: Stamp, is_cancel: Bool, wanted: List<Text> }
 
 pub data ModelTicket {
   station: Text,
   wanted: List<Text>,  // The choice at each step.
   is_cancelled: Bool,
+  changes: List<ModelChange>,
   plates: List<ModelPlate>,
 }
 
@@ -21,29 +28,37 @@ pub data ModelTicket {
 pub fn replay(events: [Event], id: Str) -> ModelTicket {
   story = events.filter(event => event.ticket == id).sorted_by(event => event.stamp)
   :ordered(order) = story[0].fact else panic("a ticket begins with its order")
-  var wanted = copy order.choices, is_cancelled = false, plates = List<ModelPlate>()
+  var wanted = copy order.choices, changes = List<ModelChange>(), plates = List<ModelPlate>()
   for event in story[1..] {
+    stamp = event.stamp
     match event.fact {
       :ordered(_) => panic("two orders have one id")
-      :amended(:change(choices)) => for step, choice in choices { wanted[step] = choice }
-      :amended(:cancel) => is_cancelled = true
+      :amended(request) => {
+        if request is :change(choices) {
+          for step, choice in choices { wanted[step] = choice }
+        }
+
+        changes.push(ModelChange { stamp, is_cancel: request is :cancel, wanted: wanted.values() })
+      }
       :worked(work, saw) => {
-        station = event.stamp.node
+        station = stamp.node
         if not plates.any(plate => plate.station == station and not plate.is_binned) {
-          plates.push(ModelPlate { station })
+          plates.push(ModelPlate { station, begun: stamp })
         }
 
         edit plate = plates.last_where(other => other.station == station) else panic("it has one")
+        plate.seen.push(saw)
         match work {
           :start => plate.made.push(saw[plate.made.size].choice)
-          :finish => plate.finished = event.stamp
+          :finish => plate.finished = stamp
           :bin => plate.is_binned = true
         }
       }
     }
   }
 
-  ModelTicket { station: order.station, wanted: wanted.values(), is_cancelled, plates }
+  is_cancelled = changes.any(change => change.is_cancel)
+  ModelTicket { station: order.station, wanted: wanted.values(), is_cancelled, changes, plates }
 }
 
 pub fn ModelTicket.is_good(self, plate: ModelPlate) -> Bool {
@@ -85,4 +100,54 @@ pub fn ModelTicket.task(self, station: Str) -> Text? {
   plate = @plates[at]
   if plate.station != station or plate.finished is not none { return none }
   if plate.made == @wanted { "finish" } else { "start" }
+}
+
+// Whether the guest wanted something else at a step after this change and after every later one.
+// If the cook binned the plate over that step, the story ends at the change that they'd seen.
+fn ModelTicket.stays_wrong(self, plate: ModelPlate, step: Size, from: Size) -> Bool {
+  var story = copy @changes[from..]
+  last_seen = plate.seen[plate.seen.size - 1][step]
+  if plate.is_binned and last_seen.choice != plate.made[step] {
+    story.retain(change => change.stamp <= last_seen.since)
+  }
+
+  not story.is_empty() and story.all(change => change.wanted[step] != plate.made[step])
+}
+
+// The position of the change that a plate is blamed on.
+pub fn ModelTicket.blame(self, plate: ModelPlate) -> Size? {
+  for at, change in @changes {
+    if change.is_cancel or any step in 0..plate.made.size { @stays_wrong(plate, step, at) } {
+      return at
+    }
+  }
+
+  none
+}
+
+// Why a change got its verdict.
+pub table Outcome        | verdict: Str {
+  cost_nothing           | "update"
+  older_plate_goes_on    | "waste"
+  stale_plate_came_later | "waste"
+  no_longer_wanted       | "waste"
+  made_again             | "remake"
+  still_to_make          | "remake"
+}
+
+pub fn ModelTicket.outcome(self, at: Size) -> Outcome {
+  lost = @plates.filter(plate => @blame(plate) == at)
+  left = @plates.filter(plate => (@blame(plate) else @changes.size) > at)
+  if lost.is_empty() { return :cost_nothing }
+  if left.any(plate => plate.begun < @changes[at].stamp) { return :older_plate_goes_on }
+  if left.any(plate => lost.all(stale => plate.begun < stale.begun)) {
+    return :stale_plate_came_later
+  }
+
+  if not left.is_empty() { return :made_again }
+  if @is_cancelled { :no_longer_wanted } else { :still_to_make }
+}
+
+pub fn ModelTicket.outcomes(self) -> List<Outcome> {
+  List.filled_by(@changes.size, at => @outcome(at))
 }

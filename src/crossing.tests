@@ -1,0 +1,103 @@
+// Has two servers and three stations work on one dish while they seldom hear each other, so that
+// changes, undoings, cancellations, plates and binnings cross far more often than in a shift.
+import random
+import ./checks { check_against_model }
+import ./event { Event }
+import ./helpers { choices }
+import ./model { Outcome }
+import ./node { Action, Node }
+import ./ticket { Order, Work }
+
+type Member { node: Node, heard: List<Event> = [] }
+
+fn Member.hear(edit self, event: Event) {
+  @node.merge(event)
+  @heard.push(event)
+}
+
+fn Member.attempt(edit self, action: Action, now: Int) {
+  event = @node.propose(action, now) catch _ { return }  // Many drawn actions are refused.
+  @hear(event)
+}
+
+// The first two members are the servers.
+type Crew { members: List<Member>, rng: random.Rng, time: Int = 0 }
+
+fn Crew.new(seed: u64) -> Crew {
+  servers = ["ann", "bo"].map(name => Member { node: Node(name, :server) })
+  stations = ["grill", "oven", "wok"].map(name => Member { node: Node(name, :station) })
+  var crew = Crew { members: servers + stations, rng: random.new(seed) }
+  order = Order { dish: "burger", station: "grill", choices: choices("patty=a toppings=a") }
+  crew.members[0].attempt(:order(order), 0)
+  for to in 1..5 { crew.tell(0, to) }
+  crew
+}
+
+fn Crew.tell(edit self, from: Size, to: Size) {
+  news = @members[from].node.missing_from(@members[to].node.summary())
+  for event in news { @members[to].hear(event) }
+}
+
+const changes: List<Text> = [
+  "patty=a", "patty=b", "toppings=a", "toppings=b", "toppings=c", "patty=b toppings=a",
+]
+
+// Returns the position of the one member that may have changed.
+fn Crew.move(edit self) -> Size {
+  @time += 1
+  now = @time + @rng.between(-3, 3)  // Clocks are a little wrong, so stamps often tie.
+  server = @rng.below(2)
+  station = 2 + @rng.below(3)
+  match @rng.below(100) {
+    0..=1 => @members[server].attempt(:amend("ann-1", :cancel), now)
+    2..=21 => {
+      request = choices(changes[@rng.below(changes.size)])
+      @members[server].attempt(:amend("ann-1", :change(request)), now)
+    }
+    22..=36 => @tell(@rng.below(5), server)
+    37..=61 => {
+      @tell(@rng.below(5), station)
+      return station
+    }
+    else => {
+      work = [Work.start, :start, :finish, :bin, :bin][@rng.below(5)]
+      @members[station].attempt(:work("ann-1", work), now)
+      return station
+    }
+  }
+
+  server
+}
+
+// Has everyone hear everything.
+fn Crew.settle(edit self) {
+  for from in 1..5 { @tell(from, 0) }
+  for to in 1..5 { @tell(0, to) }
+}
+
+test "every verdict and every blame matches the model, however things cross" (seed: u64) {
+  var crew = Crew(seed)
+  for _ in 0..60 {
+    at = crew.move()
+    check_against_model(crew.members[at].node, crew.members[at].heard)
+  }
+
+  crew.settle()
+  for member in crew.members {
+    check_against_model(member.node, member.heard)
+    expect member.node.tickets == crew.members[0].node.tickets
+  }
+}
+
+test "these histories reach every reason for a verdict" {
+  var reached = Set<Outcome>()
+  for seed in 0..100 {
+    var crew = Crew(u64(seed))
+    for _ in 0..30 { _ = crew.move() }
+    crew.settle()
+    check_against_model(crew.members[0].node, crew.members[0].heard)
+    reached.extend(model.replay(crew.members[0].heard, "ann-1").outcomes())
+  }
+
+  expect Outcome.all.filter(outcome => not reached.has(outcome)).is_empty()
+}
