@@ -1,7 +1,7 @@
 // Has two servers and two stations fight over a few tickets while everything fails, and checks the
 // rules in NOTES.md on every node after every move.
 import random
-import ./checks { check_against_model }
+import ./checks { check_against_model, check_reports }
 import ./device { Device }
 import ./event { Event }
 import ./helpers { choices }
@@ -42,7 +42,8 @@ fn Chaos.act(edit self, name: Str, action: Action) {
 
 fn Chaos.order(edit self, server: Str) {
   station = @pick("grill oven")
-  @act(server, :order(Order { dish: "burger", station, choices: choices("patty=a toppings=a") }))
+  dish = @pick("slider burger")
+  @act(server, :order(Order { dish, station, choices: choices("patty=a toppings=a") }))
 }
 
 fn Chaos.move(edit self) {
@@ -96,5 +97,13 @@ test "every node matches the model throughout, and all agree in the end with not
     expect running(device).tickets == running(chaos.kitchen.devices["ann"]).tickets
     expect chaos.confirmed.all(event => device.disk.count(saved => saved == event) == 1)
     expect device.disk.size <= chaos.confirmed.size + chaos.interrupted
+  }
+}
+
+test "the reports say what the model does throughout" (seed: u64) {
+  var chaos = Chaos(seed)
+  for _ in 0..30 {
+    for _ in 0..4 { chaos.move() }
+    check_reports(chaos.kitchen)
   }
 }

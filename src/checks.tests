@@ -1,8 +1,11 @@
-// Compares a node with the model, for the tests that draw histories.
+// Compares nodes and their reports with the model, for the tests that draw histories.
 import ./event { Event }
 import ./fate
+import ./kitchen { Kitchen }
 import ./model
+import ./model_report { Screen }
 import ./node { Node }
+import ./report
 import ./tally
 import ./ticket { Ticket }
 import ./verdict
@@ -48,3 +51,20 @@ fn check_verdicts(ticket: Ticket) {
     if amendment.request is :cancel { expect verdicts[at] != :remake }
   }
 }
+
+// Compares all that `show` and `tickets` would print with what each device's disk adds up to.
+pub fn check_reports(kitchen: Kitchen) {
+  var screens = List<Screen>()
+  for name, device in kitchen.devices {
+    heard: List<Event>? = if device.node is none { none } else { device.disk }
+    if heard is some(events) {
+      expect plain_lines(report.tickets_at(device)) == model_report.tickets_at(name, events)
+    }
+
+    if device.role == :station { screens.push(Screen { name, heard }) }
+  }
+
+  expect plain_lines(report.stations(kitchen)) == model_report.stations(screens)
+}
+
+fn plain_lines(text: Str) -> List<Text> { text.lines().map(line => line.words().list().join(" ")) }

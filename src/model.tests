@@ -2,6 +2,7 @@
 // the code's rules.
 import ./event { Event }
 import ./stamp { Stamp }
+import ./ticket { Request }
 import ./version { Version }
 
 pub data ModelPlate {
@@ -14,10 +15,13 @@ pub data ModelPlate {
 }
 
 // A change or a cancellation, and what the guest wanted after it.
-pub data ModelChange { stamp: Stamp, is_cancel: Bool, wanted: List<Text> }
+pub data ModelChange { stamp: Stamp, request: Request, wanted: List<Text> }
 
 pub data ModelTicket {
+  id: Text,
+  dish: Text,
   station: Text,
+  steps: List<Text>,
   wanted: List<Text>,  // The choice at each step.
   is_cancelled: Bool,
   changes: List<ModelChange>,
@@ -38,7 +42,7 @@ pub fn replay(events: [Event], id: Str) -> ModelTicket {
           for step, choice in choices { wanted[step] = choice }
         }
 
-        changes.push(ModelChange { stamp, is_cancel: request is :cancel, wanted: wanted.values() })
+        changes.push(ModelChange { stamp, request, wanted: wanted.values() })
       }
       :worked(work, saw) => {
         station = stamp.node
@@ -57,8 +61,23 @@ pub fn replay(events: [Event], id: Str) -> ModelTicket {
     }
   }
 
-  is_cancelled = changes.any(change => change.is_cancel)
-  ModelTicket { station: order.station, wanted: wanted.values(), is_cancelled, changes, plates }
+  is_cancelled = changes.any(change => change.request is :cancel)
+  ModelTicket {
+    id,
+    dish: order.dish,
+    station: order.station,
+    steps: order.choices.keys(),
+    wanted: wanted.values(),
+    is_cancelled,
+    changes,
+    plates,
+  }
+}
+
+// Every ticket, starting with the oldest order.
+pub fn tickets(events: [Event]) -> List<ModelTicket> {
+  orders = events.filter(event => event.fact is :ordered(_)).sorted_by(event => event.stamp)
+  orders.map(order => replay(events, order.ticket))
 }
 
 pub fn ModelTicket.is_good(self, plate: ModelPlate) -> Bool {
@@ -117,7 +136,8 @@ fn ModelTicket.stays_wrong(self, plate: ModelPlate, step: Size, from: Size) -> B
 // The position of the change that a plate is blamed on.
 pub fn ModelTicket.blame(self, plate: ModelPlate) -> Size? {
   for at, change in @changes {
-    if change.is_cancel or any step in 0..plate.made.size { @stays_wrong(plate, step, at) } {
+    if change.request is :cancel
+        or any step in 0..plate.made.size { @stays_wrong(plate, step, at) } {
       return at
     }
   }

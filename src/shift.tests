@@ -1,3 +1,4 @@
+import ./checks { check_reports }
 import ./tally
 
 const bad_wireless = Faults { loss: 40, repeat: 20, delay: 5 }
@@ -24,4 +25,15 @@ test "a shift has every kind of trouble, and every verdict" {
   expect commands.any(command => command is :incident(:disconnect(_)))
   expect commands.any(command => command is :incident(:crash(_)))
   expect commands.any(command => command is :incident(:crash_while_saving(_, _)))
+}
+
+test "a shift's reports say what the model does, during the rush and after it" (seed: u64) {
+  var shift = Shift(seed, bad_wireless)
+  for count in [4, 8, 12] {
+    shift.take_orders(count)
+    check_reports(shift.kitchen)
+  }
+
+  shift.recover()
+  check_reports(shift.kitchen)
 }
