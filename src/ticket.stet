@@ -2,7 +2,7 @@
 // The result doesn't depend on the order in which different nodes' news is merged into it.
 import ./plate { Plate }
 import ./stamp { Stamp }
-import ./version { Choices, Version }
+import ./version { Choices, Instruction, Version }
 
 pub data Order { dish: Text, station: Text, choices: Choices } where not choices.is_empty()
 
@@ -10,6 +10,12 @@ pub type Request = change(Choices) | cancel
 
 // What a server asked for after placing the order.
 pub data Amendment { stamp: Stamp, request: Request }
+
+// Returns none unless it's a change that names this step.
+pub fn Amendment.choice_for(self, step: Str) -> Text? {
+  :change(choices) = @request else return none
+  choices.get(step)
+}
 
 // What a cook can do to a dish.
 pub type Work = start | finish | bin
@@ -19,11 +25,24 @@ pub type Ticket {
   pub readonly dish: Text,
   pub readonly station: Text,  // Where the dish is made, unless another station takes it on.
   pub readonly placed: Stamp,
+  pub readonly ordered: Version,  // The instructions as the order gave them.
   pub readonly latest: Version,
   pub readonly is_cancelled: Bool = false,
   pub readonly amendments: List<Amendment> = [],
   pub readonly plates: List<Plate> = [],
 }
+  // The latest instructions are what the order and all of the amendments add up to.
+  claim @latest.size == @ordered.size
+  claim every at, now in @latest { is_in_force(now, @ordered[at], @amendments) }
+  claim @is_cancelled == any amendment in @amendments { amendment.request is :cancel }
+
+  // The order comes first, and no amendment is listed twice.
+  claim every first in @ordered { first.since == @placed }
+  claim every amendment in @amendments { @placed < amendment.stamp }
+  claim every later, b in @amendments {
+    every earlier in 0..later { @amendments[earlier].stamp < b.stamp }
+  }
+
   // A station has one plate of a dish at a time, until it bins it.
   claim every one, a in @plates {
     every other, b in @plates {
@@ -35,13 +54,39 @@ pub type Ticket {
       and (plate.finished is none or plate.steps.size == @latest.size)
   }
 
+// Whether `now` is from the last amendment that names its step, or from the order if none does.
+pub spec fn is_in_force(now: Instruction, first: Instruction, amendments: [Amendment]) -> Bool {
+  now.step == first.step
+    and (now == first or any amendment in amendments { asked_for(amendment, now) })
+    and every amendment in amendments {
+      if amendment.choice_for(now.step) is not none { amendment.stamp <= now.since }
+    }
+}
+
+pub spec fn asked_for(amendment: Amendment, instruction: Instruction) -> Bool {
+  amendment.stamp == instruction.since
+    and amendment.choice_for(instruction.step) == instruction.choice
+}
+
 pub fn Ticket.new(order: Order, stamp: Stamp) -> Ticket {
+  claim result.dish == order.dish and result.station == order.station and result.placed == stamp
+  claim result.amendments.is_empty() and result.plates.is_empty()
+  claim result.ordered.size == order.choices.size
+  claim every at, entry in order.choices.entry_list() {
+    result.ordered[at].step == entry.key and result.ordered[at].choice == entry.value
+  }
+
   latest = version.first(order.choices, stamp)
-  Ticket { dish: order.dish, station: order.station, placed: stamp, latest }
+  Ticket { dish: order.dish, station: order.station, placed: stamp, ordered: latest, latest }
 }
 
 pub fn Ticket.amend(edit self, take amendment: Amendment) {
-  claim @plates == old @plates
+  require @placed < amendment.stamp and @amendments.all(other => other.stamp != amendment.stamp)
+
+  // The amendment is added to the others, and a cancellation leaves the instructions alone.
+  claim has_same_order(self, old self) and @plates == old @plates
+  claim is_permutation(@amendments, old @amendments + [old amendment])
+  claim if old amendment.request is :cancel { @latest == old @latest }
   claim @is_cancelled == (old @is_cancelled or old amendment.request is :cancel)
   claim if old amendment.request is :change(choices) {
     @latest == version.changed(old @latest, choices, old amendment.stamp)
@@ -65,7 +110,8 @@ pub fn Ticket.amend(edit self, take amendment: Amendment) {
     :cancel => @is_cancelled = true
   }
 
-  @amendments.insert(@amendments.count(other => other.stamp < amendment.stamp), amendment)
+  at = @amendments.partition_point(other => other.stamp < amendment.stamp)
+  @amendments.insert(at, amendment)
 }
 
 // Returns the position of the plate that's on a station's counter.
@@ -80,6 +126,7 @@ pub fn Ticket.record(edit self, work: Work, saw: Version, stamp: Stamp) {
 
   // Cooking never changes what the guest asked for, and a step keeps the version that its cook saw.
   claim @latest == old @latest and @is_cancelled == old @is_cancelled
+  claim has_same_order(self, old self) and identical(@amendments, old @amendments)
   claim if work == :start {
     @plate_at(stamp.node) is some(own) and @plates[own].steps.last() == saw
   }
@@ -130,4 +177,11 @@ pub spec fn is_unstarted(ticket: Ticket, choices: Choices, plate: Plate) -> Bool
   every at, instruction in ticket.latest {
     if choices.has(instruction.step) { at >= plate.steps.size }
   }
+}
+
+pub spec fn has_same_order(one: Ticket, other: Ticket) -> Bool {
+  one.dish == other.dish
+    and one.station == other.station
+    and one.placed == other.placed
+    and one.ordered == other.ordered
 }

@@ -7,11 +7,6 @@ import ./ticket { Amendment, Ticket, is_unstarted }
 // didn't, since the order was cancelled or another plate could carry on.
 pub type Verdict = update | remake | waste
 
-fn choice_for(amendment: Amendment, step: Str) -> Text? {
-  :change(choices) = amendment.request else return none
-  choices.get(step)
-}
-
 // Whether an amendment is too late to put a step right, because the cook binned the plate over an
 // earlier instruction for that step.
 fn is_too_late(amendment: Amendment, plate: Plate, step: Size) -> Bool {
@@ -24,13 +19,13 @@ fn is_too_late(amendment: Amendment, plate: Plate, step: Size) -> Bool {
 fn spoiler_of_step(ticket: Ticket, plate: Plate, step: Size) -> Size? {
   claim if result is some(at) {
     at < ticket.amendments.size
-      and choice_for(ticket.amendments[at], ticket.latest[step].step) is not none
+      and ticket.amendments[at].choice_for(ticket.latest[step].step) is not none
   }
 
   var spoiler: Size? = none
   for at, amendment in ticket.amendments {
     if is_too_late(amendment, plate, step) { break }
-    choice = choice_for(amendment, ticket.latest[step].step) else continue
+    choice = amendment.choice_for(ticket.latest[step].step) else continue
     spoiler = if choice == plate.made(step) { none } else { spoiler else at }
   }
 
