@@ -43,6 +43,10 @@ pub type Ticket {
     every earlier in 0..later { @amendments[earlier].stamp < b.stamp }
   }
 
+  claim every later, b in @plates {
+    every earlier in 0..later { @plates[earlier].begun < b.begun }
+  }
+
   // A station has one plate of a dish at a time, until it bins it.
   claim every one, a in @plates {
     every other, b in @plates {
@@ -52,6 +56,7 @@ pub type Ticket {
   claim every plate in @plates {
     plate.steps.size <= @latest.size
       and (plate.finished is none or plate.steps.size == @latest.size)
+      and (plate.binned is not some(saw) or saw.size == @latest.size)
   }
 
 // Whether `now` is from the last amendment that names its step, or from the order if none does.
@@ -122,7 +127,7 @@ pub fn Ticket.plate_at(self, station: Str) -> Size? {
 // Merges what the cook at `stamp.node` did while looking at the version `saw`. One station's work
 // has to be merged in the order that it was done.
 pub fn Ticket.record(edit self, work: Work, saw: Version, stamp: Stamp) {
-  require saw.size == @latest.size
+  require saw.size == @latest.size and @plates.all(plate => plate.begun != stamp)
 
   // Cooking never changes what the guest asked for, and a step keeps the version that its cook saw.
   claim @latest == old @latest and @is_cancelled == old @is_cancelled
@@ -131,9 +136,18 @@ pub fn Ticket.record(edit self, work: Work, saw: Version, stamp: Stamp) {
     @plate_at(stamp.node) is some(own) and @plates[own].steps.last() == saw
   }
 
+  // It begins a plate or moves on the one on the station's counter, and touches no other.
+  claim if (old self).plate_at(stamp.node) is some(own) {
+    @plates.size == old @plates.size
+      and is_moved_on(old @plates[own], @plates[own], work, saw, stamp)
+      and every other, was in old @plates { other == own or identical(@plates[other], was) }
+  } else {
+    is_permutation(@plates, old @plates + [Plate(saw, stamp)])
+  }
+
   at = @plate_at(stamp.node) else {
     if work is not :start { panic("a station only finishes or bins a plate that it has") }
-    @plates.insert(@plates.count(other => other.begun < stamp), Plate(saw, stamp))
+    @plates.insert(@plates.partition_point(other => other.begun < stamp), Plate(saw, stamp))
     return
   }
 
@@ -184,4 +198,12 @@ pub spec fn has_same_order(one: Ticket, other: Ticket) -> Bool {
     and one.station == other.station
     and one.placed == other.placed
     and one.ordered == other.ordered
+}
+
+pub spec fn is_moved_on(was: Plate, now: Plate, work: Work, saw: Version, stamp: Stamp) -> Bool {
+  now.station == was.station
+    and now.begun == was.begun
+    and now.steps == (if work == :start { was.steps + [saw] } else { was.steps })
+    and (if work == :finish { now.finished == stamp } else { now.finished == was.finished })
+    and (if work == :bin { now.binned == saw } else { now.binned == was.binned })
 }
