@@ -41,6 +41,12 @@ pub fn refusal(ticket: Ticket, station: Str, work: Work) -> Refusal? {
 
 // The station whose plate is meant for the guest, or else the one that the order was sent to.
 pub fn responsible(ticket: Ticket) -> Text {
+  claim if ticket.status() is :cooking | :ready {
+    any plate in ticket.plates { plate.station == result and ticket.can_use(plate) }
+  } else {
+    result == ticket.station
+  }
+
   if fate.lead(ticket) is some(at) { ticket.plates[at].station } else { ticket.station }
 }
 

@@ -27,6 +27,9 @@ pub type Node {
   latest_time: Int = 0,
   queued: Set<TicketId> = Set(),  // The tickets that have a task for this node.
 }
+  // A ticket is queued exactly when it has a task for this node.
+  claim every id in @queued { @tickets.has(id) }
+  claim every id, ticket in @tickets { @queued.has(id) == (cook.task(ticket, @name) is not none) }
 
 pub fn Node.new(name: Str, role: Role) -> Node { Node { name, role } }
 
@@ -124,6 +127,30 @@ pub data Task { ticket: TicketId, work: Work }
 
 // What this station has to do, starting with the oldest order.
 pub fn Node.queue(self) -> List<Task> {
+  // No order is forgotten: an open one is in the queue of the station that's responsible for it.
+  claim every id, ticket in @tickets {
+    if ticket.status() is not :ready | :cancelled and cook.responsible(ticket) == @name {
+      result.any(task => task.ticket == id)
+    }
+  }
+
+  // The queue has each ticket's task once, and nothing else.
+  claim every id, ticket in @tickets {
+    if cook.task(ticket, @name) is some(work) { result.has(Task { ticket: id, work }) }
+  }
+
+  claim every task in result {
+    @tickets.get(task.ticket) is some(ticket) and cook.task(ticket, @name) == task.work
+  }
+
+  claim every later, b in result {
+    every a in result[..later] {
+      a.ticket != b.ticket and @tickets[a.ticket].placed <= @tickets[b.ticket].placed
+    }
+  }
+
+  claim never panics
+
   @queued.keys().sorted_by(id => @tickets[id].placed).map(id => {
     Task { ticket: id, work: cook.task(@tickets[id], @name) else panic("it's queued for a task") }
   })
