@@ -107,3 +107,17 @@ test "the reports say what the model does throughout" (seed: u64) {
     check_reports(chaos.kitchen)
   }
 }
+
+// The proof of this leaves out a restart that panics.
+test "a restart at any moment gives back the node that was running" (seed: u64) {
+  var chaos = Chaos(seed)
+  for _ in 0..15 {
+    for _ in 0..8 { chaos.move() }
+    for _, device in chaos.kitchen.devices {
+      var restarted = copy device
+      restarted.crash()
+      restarted.restart()
+      if device.node is some(node) { expect running(restarted) == node }
+    }
+  }
+}

@@ -4,7 +4,7 @@
 // the events that it lacks. Nothing is remembered about a peer, so a lost message needs no retry
 // but the next call, and a restart needs no handshake.
 import ./event { Event }
-import ./node { Action, Node, Refusal, Role, Summary }
+import ./node { Action, Node, Refusal, Role, Summary, replayed }
 
 pub type Message = summary(Summary) | events(List<Event>)
 
@@ -18,6 +18,9 @@ pub type Device {
   pub readonly node: Node?,  // This is none while the device is down.
   fails_after: Size? = none,
 }
+  // A running device knows what's on its disk, and nothing else.
+  claim if @node is not none { identical(@node, replayed(@name, @role, @disk)) }
+
   // Nothing that's saved is ever changed or removed.
   claim every method {
     @disk.size >= old @disk.size and @disk[..old @disk.size] == old @disk
@@ -26,7 +29,7 @@ pub type Device {
 pub fn Device.new(name: Str, role: Role) -> Device { Device { name, role, node: Node(name, role) } }
 
 pub fn Device.crash(edit self) {
-  claim @disk == old @disk
+  claim identical(self, Device { ..old self, node: none, fails_after: none })
 
   @node = none
   @fails_after = none
@@ -37,10 +40,16 @@ pub fn Device.crash_while_saving(edit self, kept: Size) { @fails_after = kept }
 
 // Works on a running device too, as switching it off and on would.
 pub fn Device.restart(edit self) {
-  claim @disk == old @disk
+  claim identical(@disk, old @disk) and @name == old @name and @role == old @role
+  claim @node is not none
 
   var node = Node(@name, @role)
-  for event in @disk { node.merge(event) }
+  for at, event in @disk {
+    invariant identical(replayed(@name, @role, @disk[..at]), node)
+
+    node.merge(event)
+  }
+
   @node = node
   @fails_after = none
 }
@@ -52,14 +61,19 @@ fn Device.save_and_merge(edit self, take events: List<Event>) -> Bool {
   claim if result { @disk == old @disk + old events }
 
   if @fails_after is some(kept) {
-    @disk.extend(events.first_items(kept))
     @crash()
+    @disk.extend(events.first_items(kept))
     return false
   }
 
   @disk.extend(events)
   edit node = @node else panic("only a running device saves")
-  for event in take events { node.merge(event) }
+  for at, event in take events {
+    invariant identical(replayed(@name, @role, old @disk + (old events)[..at]), node)
+
+    node.merge(event)
+  }
+
   true
 }
 
@@ -90,4 +104,16 @@ pub fn Device.receive(edit self, message: Message) -> Message? {
       none
     }
   }
+}
+
+fn after_power_cut(take device: Device) -> Device {
+  device.crash()
+  device.restart()
+  device
+}
+
+pub proof fn a_restart_gives_back_the_same_node(device: Device) {
+  require device.node is not none
+
+  claim if after_power_cut(device) returns back { identical(back.node, device.node) }
 }

@@ -101,6 +101,18 @@ pub fn Node.merge(edit self, take event: Event) {
   @events.get_or_insert(stamp.node, []).push(event)
 }
 
+// To a proof, this is none if the merge would panic.
+pub fn merged(take node: Node, event: Event) -> Node? {
+  node.merge(event)
+  node
+}
+
+// The node that's made by merging just these events, in this order.
+pub spec fn replayed(name: Text, role: Role, events: [Event]) -> Node? {
+  last = events.last() else return Node(name, role)
+  merged(try replayed(name, role, events[..events.size - 1]), last)
+}
+
 // How many of each node's events a node has.
 pub type Summary = Map<Text, Size>
 
