@@ -4,7 +4,7 @@
 // the events that it lacks. Nothing is remembered about a peer, so a lost message needs no retry
 // but the next call, and a restart needs no handshake.
 import ./event { Event }
-import ./node { Action, Node, Refusal, Role, Summary, replayed }
+import ./node { Action, Node, Refusal, Role, Summary, is_missing, replayed }
 
 pub type Message = summary(Summary) | events(List<Event>)
 
@@ -88,10 +88,34 @@ pub fn Device.act(edit self, action: Action, now: Int) -> Outcome {
 }
 
 // What the device calls out to every other, on each tick.
-pub fn Device.call(self) -> Message? { :summary((try @node).summary()) }
+pub fn Device.call(self) -> Message? {
+  // It counts just the events that are on the disk.
+  claim if @node is none {
+    result is none
+  } else {
+    result is some(:summary(summary)) and every author: Text {
+      (summary.get(author) else 0) == @disk.count(event => event.stamp.node == author)
+    }
+  }
+
+  :summary((try @node).summary())
+}
 
 // Returns the answer for the sender, if there is one.
 pub fn Device.receive(edit self, message: Message) -> Message? {
+  // What's passed on is on the disk, and it's all that the caller lacks.
+  claim if result is some(answer) {
+    message is :summary(summary)
+      and answer is :events(sent)
+      and every event in sent { @disk.has(event) and is_missing(event, summary) }
+  }
+
+  claim if old @node is not none and message is :summary(summary) {
+    every event in @disk {
+      if is_missing(event, summary) { result is some(:events(sent)) and sent.has(event) }
+    }
+  }
+
   node = try @node
   match message {
     :summary(summary) => {

@@ -31,9 +31,18 @@ pub type Node {
   claim every id in @queued { @tickets.has(id) }
   claim every id, ticket in @tickets { @queued.has(id) == (cook.task(ticket, @name) is not none) }
 
+  // Each node's events are numbered without gaps or repeats, and none is from the future.
+  claim every author, made in @events {
+    every at, event in made {
+      event.stamp.node == author and event.number == at and event.stamp.time <= @latest_time
+    }
+  }
+
 pub fn Node.new(name: Str, role: Role) -> Node { Node { name, role } }
 
 fn Node.count_from(self, author: Str) -> Size { @events.get(author)?.size else 0 }
+
+pub spec fn Node.heard_from(self, author: Text) -> [Event] { @events.get(author) else [] }
 
 // Returns the event that would record an action, or fails with a Refusal. `now` may be wrong, or
 // even go backward.
@@ -86,6 +95,12 @@ fn check_request(ticket: Ticket, request: Request) {
 pub fn Node.merge(edit self, take event: Event) {
   require event.number == @count_from(event.stamp.node)
 
+  claim @name == old @name and @role == old @role
+  claim every author: Text {
+    added = if author == old event.stamp.node { [old event] } else { [] }
+    identical(@heard_from(author), (old self).heard_from(author) + added)
+  }
+
   Event { stamp, ticket: id, fact, .. } = event
   match fact {
     :ordered(order) => {
@@ -109,6 +124,12 @@ pub fn merged(take node: Node, event: Event) -> Node? {
 
 // The node that's made by merging just these events, in this order.
 pub spec fn replayed(name: Text, role: Role, events: [Event]) -> Node? {
+  claim if result is some(node) {
+    node.name == name and node.role == role and every author: Text {
+      identical(node.heard_from(author), events.filter(event => event.stamp.node == author))
+    }
+  }
+
   last = events.last() else return Node(name, role)
   merged(try replayed(name, role, events[..events.size - 1]), last)
 }
@@ -117,20 +138,50 @@ pub spec fn replayed(name: Text, role: Role, events: [Event]) -> Node? {
 pub type Summary = Map<Text, Size>
 
 pub fn Node.summary(self) -> Summary {
+  claim every author: Text { (result.get(author) else 0) == @heard_from(author).size }
+
   Map.of_pairs(@events.map((author, events) => (author, events.size)))
 }
 
 // Returns all that a node with this summary is missing, with causes before their effects. So that
 // node can merge any first part of the list, no matter what else it has heard in the meantime.
 pub fn Node.missing_from(self, summary: Summary) -> List<Event> {
+  claim every event in result {
+    @heard_from(event.stamp.node).has(event) and is_missing(event, summary)
+  }
+
+  claim every _, events in @events {
+    every event in events {
+      if is_missing(event, summary) { result.has(event) }
+    }
+  }
+
+  claim every later, b in result {
+    every a in result[..later] { a.stamp <= b.stamp }
+  }
+
   var missing = List<Event>()
   for author, events in @events {
+    invariant every event in missing {
+      @heard_from(event.stamp.node).has(event) and is_missing(event, summary)
+    }
+
+    invariant every done, made in @events {
+      every event in made {
+        if not _rest.has(done) and is_missing(event, summary) { missing.has(event) }
+      }
+    }
+
     known = summary.get(author) else 0
     if known < events.size { missing.extend(events[known..]) }
   }
 
   missing.sort_by(event => event.stamp)
   missing
+}
+
+pub spec fn is_missing(event: Event, summary: Summary) -> Bool {
+  event.number >= (summary.get(event.stamp.node) else 0)
 }
 
 pub fn Node.has(self, event: Event) -> Bool { event.number < @count_from(event.stamp.node) }
