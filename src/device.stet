@@ -82,6 +82,11 @@ pub fn Device.act(edit self, action: Action, now: Int) -> Outcome {
   claim if result is :confirmed(event) { @disk == old @disk + [event] }
   claim if result is :refused(_) | :down { identical(self, old self) }
 
+  // A device that stays up confirms every action that its node allows.
+  claim if old @node is some(node) and old @fails_after is none {
+    if node.propose(action, now) returns event { result == :confirmed(event) }
+  }
+
   node = @node else return :down
   event = node.propose(action, now) catch refusal { return :refused(refusal) }
   if @save_and_merge([event]) { :confirmed(event) } else { :interrupted }
@@ -114,6 +119,11 @@ pub fn Device.receive(edit self, message: Message) -> Message? {
     every event in @disk {
       if is_missing(event, summary) { result is some(:events(sent)) and sent.has(event) }
     }
+  }
+
+  // A device that's still up has saved the events that were new to it, and no others.
+  claim if old @node is some(was) and @node is not none and message is :events(events) {
+    @disk == old @disk + events.filter(event => not was.has(event))
   }
 
   node = try @node

@@ -54,6 +54,33 @@ pub fn Node.propose(self, action: Action, now: Int) -> Event {
       and result.fact == :worked(work, ticket.latest)
   }
 
+  // An order or an amendment is recorded as it was given, and only a server's is.
+  claim if action is :order(order) {
+    succeeds == (@role == :server) and if succeeds { result.fact == :ordered(order) }
+  }
+
+  claim if action is :amend(id, request) {
+    succeeds == (@role == :server and @tickets.get(id) is some(ticket) and can_ask(ticket, request))
+      and if succeeds { result.ticket == id and result.fact == :amended(request) }
+  }
+
+  // A station's work is refused only by the cooking rules, so it can always follow its queue.
+  claim if action is :work(id, work) {
+    succeeds
+      == (@role == :station
+        and @tickets.get(id) is some(ticket)
+        and cook.refusal(ticket, @name, work) is none)
+  }
+
+  // The event is this node's next, and sorts after all that it has heard, whatever its clock says.
+  claim if succeeds {
+    result.stamp.node == @name
+      and result.number == @heard_from(@name).size
+      and every _, made in @events {
+        every event in made { event.stamp < result.stamp }
+      }
+  }
+
   (id, fact) = match action {
     :order(order) => {
       @allow_only(:server)
@@ -82,6 +109,14 @@ fn Node.allow_only(self, role: Role) {
 }
 
 fn Node.known(self, id: Str) -> read Ticket { @tickets.get(id) else fail Refusal.unknown_ticket }
+
+spec fn can_ask(ticket: Ticket, request: Request) -> Bool {
+  if ticket.is_cancelled { return false }
+  :change(choices) = request else return true
+  every step, _ in choices {
+    any known in ticket.latest { known.step == step }
+  }
+}
 
 fn check_request(ticket: Ticket, request: Request) {
   if ticket.is_cancelled { fail Refusal.cancelled }
@@ -184,7 +219,13 @@ pub spec fn is_missing(event: Event, summary: Summary) -> Bool {
   event.number >= (summary.get(event.stamp.node) else 0)
 }
 
-pub fn Node.has(self, event: Event) -> Bool { event.number < @count_from(event.stamp.node) }
+pub fn Node.has(self, event: Event) -> Bool {
+  claim result == any heard in @heard_from(event.stamp.node) { heard.number == event.number }
+
+  spec made = @heard_from(event.stamp.node)
+  prove if event.number < made.size { made[event.number].number == event.number }
+  event.number < @count_from(event.stamp.node)
+}
 
 pub data Task { ticket: TicketId, work: Work }
 
