@@ -4,7 +4,8 @@
 // the events that it lacks. Nothing is remembered about a peer, so a lost message needs no retry
 // but the next call, and a restart needs no handshake.
 import ./event { Event }
-import ./node { Action, Node, Refusal, Role, Summary, is_missing, replayed }
+import ./node { Action, Node, Refusal, Role, Summary, is_missing }
+import ./replay { are_tickets_of, replayed }
 
 pub type Message = summary(Summary) | events(List<Event>)
 
@@ -150,4 +151,9 @@ pub proof fn a_restart_gives_back_the_same_node(device: Device) {
   require device.node is not none
 
   claim if after_power_cut(device) returns back { identical(back.node, device.node) }
+}
+
+// No saved order, change or cancellation is missing from the tickets, and none is made up.
+pub proof fn tickets_match_the_disk(device: Device) {
+  claim if device.node is some(node) { are_tickets_of(node.tickets, device.disk) }
 }

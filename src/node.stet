@@ -4,7 +4,8 @@
 import ./cook
 import ./event { Event, Fact, TicketId }
 import ./stamp { Stamp }
-import ./ticket { Amendment, Order, Request, Ticket, Work }
+import ./ticket { Amendment, Order, Request, Ticket, Work, has_same_order }
+import ./version
 
 pub type Role = server | station
 
@@ -129,11 +130,19 @@ fn check_request(ticket: Ticket, request: Request) {
 // Merges an event, which has to come after all those that its author had seen.
 pub fn Node.merge(edit self, take event: Event) {
   require event.number == @count_from(event.stamp.node)
+  require (event.fact is :ordered(_)) == not @tickets.has(event.ticket)
 
   claim @name == old @name and @role == old @role
   claim every author: Text {
     added = if author == old event.stamp.node { [old event] } else { [] }
     identical(@heard_from(author), (old self).heard_from(author) + added)
+  }
+
+  // The event goes on its own ticket, and the others are left alone.
+  claim @tickets.get(old event.ticket) is some(now)
+    and is_merged(old @tickets.get(event.ticket), old event, now)
+  claim every other: Text {
+    other == old event.ticket or identical(@tickets.get(other), (old @tickets).get(other))
   }
 
   Event { stamp, ticket: id, fact, .. } = event
@@ -151,22 +160,26 @@ pub fn Node.merge(edit self, take event: Event) {
   @events.get_or_insert(stamp.node, []).push(event)
 }
 
-// To a proof, this is none if the merge would panic.
-pub fn merged(take node: Node, event: Event) -> Node? {
-  node.merge(event)
-  node
+// Whether a ticket was made from this event's order.
+pub spec fn is_order_of(event: Event, ticket: Ticket) -> Bool {
+  event.fact is :ordered(order)
+    and ticket.placed == event.stamp
+    and ticket.dish == order.dish
+    and ticket.station == order.station
+    and ticket.ordered == version.first(order.choices, event.stamp)
 }
 
-// The node that's made by merging just these events, in this order.
-pub spec fn replayed(name: Text, role: Role, events: [Event]) -> Node? {
-  claim if result is some(node) {
-    node.name == name and node.role == role and every author: Text {
-      identical(node.heard_from(author), events.filter(event => event.stamp.node == author))
-    }
-  }
+pub spec fn amendment_in(event: Event) -> Amendment? {
+  :amended(request) = event.fact else return none
+  Amendment { stamp: event.stamp, request }
+}
 
-  last = events.last() else return Node(name, role)
-  merged(try replayed(name, role, events[..events.size - 1]), last)
+spec fn is_merged(before: Ticket?, event: Event, now: Ticket) -> Bool {
+  was = before else return is_order_of(event, now) and now.amendments.is_empty()
+  has_same_order(was, now) and every amendment: Amendment {
+    now.amendments.has(amendment)
+      == (was.amendments.has(amendment) or amendment_in(event) == amendment)
+  }
 }
 
 // How many of each node's events a node has.
