@@ -17,13 +17,13 @@ fn is_too_late(amendment: Amendment, plate: Plate, step: Size) -> Bool {
 
 // Returns the change from which a started step has been wrong ever since.
 fn spoiler_of_step(ticket: Ticket, plate: Plate, step: Size) -> Size? {
-  claim if result is some(at) {
-    at < ticket.amendments.size
-      and ticket.amendments[at].choice_for(ticket.latest[step].step) is not none
-  }
+  proved require fits(ticket, plate) and step < plate.steps.size
+  claim is_first_to_spoil(ticket, plate, step, result, ticket.amendments.size)
 
   var spoiler: Size? = none
   for at, amendment in ticket.amendments {
+    invariant is_first_to_spoil(ticket, plate, step, spoiler, at)
+
     if is_too_late(amendment, plate, step) { break }
     choice = amendment.choice_for(ticket.latest[step].step) else continue
     spoiler = if choice == plate.made(step) { none } else { spoiler else at }
@@ -35,14 +35,17 @@ fn spoiler_of_step(ticket: Ticket, plate: Plate, step: Size) -> Size? {
 // Returns the position of the first amendment that made a plate useless, or none if it's still
 // good.
 pub fn spoiler(ticket: Ticket, plate: Plate) -> Size? {
-  claim if result is some(at) {
-    at < ticket.amendments.size and could_spoil(ticket, at, plate)
-  }
+  proved require fits(ticket, plate)
+  claim if result is some(at) { at < ticket.amendments.size and spoils(ticket, at, plate) }
+  claim every at in 0..(result else ticket.amendments.size) { not spoils(ticket, at, plate) }
 
   var first = ticket.amendments.find_where(amendment => amendment.request is :cancel)
   for step in 0..plate.steps.size {
-    invariant if first is some(at) {
-      at < ticket.amendments.size and could_spoil(ticket, at, plate)
+    invariant if first is some(at) { at < ticket.amendments.size and spoils(ticket, at, plate) }
+    invariant every at in 0..(first else ticket.amendments.size) {
+      ticket.amendments[at].request is not :cancel and every done in 0..step {
+        not spoils_step(ticket, at, plate, done, ticket.amendments.size)
+      }
     }
 
     at = spoiler_of_step(ticket, plate, step) else continue
@@ -52,13 +55,6 @@ pub fn spoiler(ticket: Ticket, plate: Plate) -> Size? {
   first
 }
 
-spec fn could_spoil(ticket: Ticket, at: Int, plate: Plate) -> Bool {
-  match ticket.amendments[at].request {
-    :change(choices) => not is_unstarted(ticket, choices, plate)
-    :cancel => true
-  }
-}
-
 // Returns a verdict for each of the ticket's amendments.
 pub fn of_amendments(ticket: Ticket) -> List<Verdict> {
   claim result.size == ticket.amendments.size
@@ -66,6 +62,31 @@ pub fn of_amendments(ticket: Ticket) -> List<Verdict> {
   // A change to steps that no plate has started is always just an update.
   claim every at, verdict in result {
     if every plate in ticket.plates { not could_spoil(ticket, at, plate) } { verdict == :update }
+  }
+
+  // Each verdict is the one that the rules in NOTES.md give.
+  claim every at, verdict in result {
+    (verdict == :update) == every plate in ticket.plates { not is_blamed(ticket, at, plate) }
+  }
+
+  claim every at, verdict in result {
+    if verdict != :update { (verdict == :waste) == needs_no_remake(ticket, at) }
+  }
+
+  // Nobody is blamed while all the food is good. Nothing is called a remake if it's a cancellation,
+  // or if the first plate that was begun can still be served.
+  claim every at, verdict in result {
+    if verdict != :update {
+      any plate in ticket.plates { is_blamed(ticket, at, plate) and not ticket.can_use(plate) }
+    }
+  }
+
+  claim every at, verdict in result {
+    if ticket.amendments[at].request is :cancel { verdict != :remake }
+  }
+
+  claim if ticket.plates.first() is some(oldest) and ticket.can_use(oldest) {
+    not result.has(:remake)
   }
 
   spoilers = ticket.plates.map(plate => spoiler(ticket, plate))
@@ -83,4 +104,69 @@ fn judge(ticket: Ticket, spoilers: [Size?], at: Size) -> Verdict {
   // A cook who hasn't heard of a change can begin a plate after it, and after the right one.
   is_earlier = survivor < lost or ticket.plates[survivor].begun < ticket.amendments[at].stamp
   if is_earlier { :waste } else { :remake }
+}
+
+// The rest of this file is for the claims above.
+
+spec fn fits(ticket: Ticket, plate: Plate) -> Bool {
+  plate.steps.size <= ticket.latest.size
+    and (plate.binned is not some(saw) or saw.size == ticket.latest.size)
+}
+
+spec fn could_spoil(ticket: Ticket, at: Int, plate: Plate) -> Bool {
+  match ticket.amendments[at].request {
+    :change(choices) => not is_unstarted(ticket, choices, plate)
+    :cancel => true
+  }
+}
+
+// Whether an amendment asked for what the cook did at a step. It's none if the amendment doesn't
+// name the step, or is later than a different choice that the cook binned the plate for.
+spec fn agrees(ticket: Ticket, at: Int, plate: Plate, step: Int) -> Bool? {
+  amendment = ticket.amendments[at]
+  made = plate.steps[step][step].choice
+  if plate.binned is some(saw) and saw[step].choice != made and amendment.stamp > saw[step].since {
+    return none
+  }
+
+  (try amendment.choice_for(ticket.latest[step].step)) == made
+}
+
+// Whether an amendment made a step wrong, and none of those before `end` put it right.
+spec fn spoils_step(ticket: Ticket, at: Int, plate: Plate, step: Int, end: Int) -> Bool {
+  agrees(ticket, at, plate, step) == false
+    and every later in at + 1..end { agrees(ticket, later, plate, step) != true }
+}
+
+spec fn is_first_to_spoil(ticket: Ticket, plate: Plate, step: Int, first: Size?, end: Int) -> Bool {
+  (first is not some(at) or (at < end and spoils_step(ticket, at, plate, step, end)))
+    and every earlier in 0..(first else end) { not spoils_step(ticket, earlier, plate, step, end) }
+}
+
+// Whether an amendment left a plate useless for good.
+spec fn spoils(ticket: Ticket, at: Int, plate: Plate) -> Bool {
+  ticket.amendments[at].request is :cancel or any step in 0..plate.steps.size {
+    spoils_step(ticket, at, plate, step, ticket.amendments.size)
+  }
+}
+
+spec fn outlasts(ticket: Ticket, at: Int, plate: Plate) -> Bool {
+  every earlier in 0..at + 1 { not spoils(ticket, earlier, plate) }
+}
+
+spec fn is_blamed(ticket: Ticket, at: Int, plate: Plate) -> Bool {
+  spoils(ticket, at, plate) and outlasts(ticket, at - 1, plate)
+}
+
+spec fn needs_no_remake(ticket: Ticket, at: Int) -> Bool {
+  if every plate in ticket.plates { not outlasts(ticket, at, plate) } { return ticket.is_cancelled }
+  any plate in ticket.plates {
+    outlasts(ticket, at, plate) and is_earlier_plate(ticket, at, plate)
+  }
+}
+
+spec fn is_earlier_plate(ticket: Ticket, at: Int, plate: Plate) -> Bool {
+  plate.begun < ticket.amendments[at].stamp or every lost in ticket.plates {
+    if is_blamed(ticket, at, lost) { plate.begun < lost.begun }
+  }
 }
