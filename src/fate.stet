@@ -47,6 +47,15 @@ pub fn of_plates(ticket: Ticket) -> List<Fate> {
 
   claim every at, plate in ticket.plates { (result[at] == :wasted) == not ticket.can_use(plate) }
 
+  // The one that fills the order is the one that was finished first.
+  claim every at, plate in ticket.plates {
+    every other in ticket.plates {
+      if result[at] == :fills_order and is_right(ticket, other) {
+        plate.finished is some(ours) and other.finished is some(theirs) and ours <= theirs
+      }
+    }
+  }
+
   chosen = lead(ticket)
   List.filled_by(ticket.plates.size, at => fate_of(ticket, ticket.plates[at], chosen == at))
 }

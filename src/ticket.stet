@@ -13,6 +13,8 @@ pub data Amendment { stamp: Stamp, request: Request }
 
 // Returns none unless it's a change that names this step.
 pub fn Amendment.choice_for(self, step: Str) -> Text? {
+  claim if @request is :change(choices) { result == choices.get(step) } else { result is none }
+
   :change(choices) = @request else return none
   choices.get(step)
 }
@@ -121,6 +123,11 @@ pub fn Ticket.amend(edit self, take amendment: Amendment) {
 
 // Returns the position of the plate that's on a station's counter.
 pub fn Ticket.plate_at(self, station: Str) -> Size? {
+  claim if result is some(at) { at < @plates.size }
+  claim every at, plate in @plates {
+    (result == at) == (plate.station == station and plate.binned is none)
+  }
+
   @plates.find_where(plate => plate.station == station and plate.binned is none)
 }
 
@@ -161,6 +168,12 @@ pub fn Ticket.record(edit self, work: Work, saw: Version, stamp: Stamp) {
 
 // Whether a plate can still go to the guest, once any remaining steps are done.
 pub fn Ticket.can_use(self, plate: Plate) -> Bool {
+  claim result
+    == (not @is_cancelled
+      and plate.binned is none
+      and plate.steps.size <= @latest.size
+      and every at, saw in plate.steps { saw[at].choice == @latest[at].choice })
+
   not @is_cancelled and plate.binned is none and plate.follows(@latest)
 }
 
@@ -169,6 +182,9 @@ pub type Status = waiting | cooking | ready | remake | cancelled
 
 pub fn Ticket.status(self) -> Status {
   claim (result == :ready) == any plate in @plates { is_right(self, plate) }
+  claim (result == :cancelled) == @is_cancelled
+  claim (result == :waiting) == (not @is_cancelled and @plates.is_empty())
+  claim (result is :cooking | :ready) == any plate in @plates { @can_use(plate) }
 
   if @is_cancelled { return :cancelled }
   if @plates.any(plate => @can_use(plate) and plate.is_finished()) { return :ready }
