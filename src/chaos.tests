@@ -1,7 +1,7 @@
 // Has two servers and two stations fight over a few tickets while everything fails, and checks the
 // rules in NOTES.md on every node after every move.
 import random
-import ./checks { check_against_model, check_reports }
+import ./checks { check_against_model, check_reports, check_start_line }
 import ./device { Device }
 import ./event { Event }
 import ./helpers { choices }
@@ -34,7 +34,10 @@ fn Chaos.pick(edit self, words: Str) -> Text {
 
 fn Chaos.act(edit self, name: Str, action: Action) {
   match @kitchen.act(name, action) {
-    :confirmed(event) => @confirmed.push(event)
+    :confirmed(event) => {
+      if event.fact is :worked(:start, _) { check_start_line(@kitchen.devices[name], event) }
+      @confirmed.push(event)
+    }
     :interrupted => @interrupted += 1
     :refused(_) | :down => {}
   }

@@ -1,4 +1,5 @@
 // Compares nodes and their reports with the model, for the tests that draw histories.
+import ./device { Device }
 import ./event { Event }
 import ./fate
 import ./kitchen { Kitchen }
@@ -68,3 +69,13 @@ pub fn check_reports(kitchen: Kitchen) {
 }
 
 fn plain_lines(text: Str) -> List<Text> { text.lines().map(line => line.words().list().join(" ")) }
+
+// `run` tells each start with the step that the cook has just begun, as their screen showed it.
+pub fn check_start_line(device: Device, event: Event) {
+  node = device.node else panic("a device that confirms is running")
+  ticket = model.replay(device.disk, event.ticket)
+  own = ticket.plates.last_where(plate => plate.station == device.name) else panic("it has one")
+  step = own.made.size - 1
+  expect report.event_text(node, event)
+    == "started {ticket.id}: {ticket.steps[step]}={ticket.wanted[step]}"
+}
