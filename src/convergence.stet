@@ -49,6 +49,11 @@ pub proof fn amendments_merge_in_either_order(ticket: Ticket, one: Amendment, ot
 
   a = amended(amended(ticket, one), other)
   b = amended(amended(ticket, other), one)
+
+  // Both have the same amendments, sorted by stamp, with no ties.
+  prove is_permutation(a.amendments, ticket.amendments + [one] + [other])
+  prove is_permutation(b.amendments, ticket.amendments + [other] + [one])
+  prove is_permutation(a.amendments, b.amendments)
   same_members_sorted(a.amendments, b.amendments, (x, y) => x.stamp < y.stamp)
   prove every at in 0..a.latest.size { a.latest[at] == b.latest[at] }
 }
@@ -84,6 +89,7 @@ proof fn same_plates(a: Ticket, b: Ticket) {
 
   claim a.plates == b.plates
 
+  // Both are sorted by when they were begun, with no ties.
   same_members_sorted(a.plates, b.plates, (x, y) => x.begun < y.begun)
 }
 

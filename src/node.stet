@@ -151,7 +151,9 @@ pub fn Node.merge(edit self, take event: Event) {
       @tickets[id] = Ticket(order, stamp)
       if stamp.node == @name { @orders_taken += 1 }
     }
+    // allow(slow-guard): it only looks through one ticket's amendments, for a repeat.
     :amended(request) => @tickets[id].amend(Amendment { stamp, request })
+    // allow(slow-guard): it only looks through one ticket's plates, for a repeat.
     :worked(work, saw) => @tickets[id].record(work, saw, stamp)
   }
 

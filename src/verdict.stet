@@ -94,6 +94,14 @@ pub fn of_amendments(ticket: Ticket) -> List<Verdict> {
 }
 
 fn judge(ticket: Ticket, spoilers: [Size?], at: Size) -> Verdict {
+  proved require at < ticket.amendments.size and spoilers.size == ticket.plates.size
+  proved require every position, plate in ticket.plates {
+    (spoilers[position] == at) == is_blamed(ticket, at, plate)
+      and (spoilers[position] is not some(other) or other > at) == outlasts(ticket, at, plate)
+  }
+
+  claim if result != :update { (result == :waste) == needs_no_remake(ticket, at) }
+
   // Plates are in the order that they were begun, so these are the oldest that it spoiled, and the
   // oldest that outlasted it.
   lost = spoilers.find(at) else return :update
