@@ -47,24 +47,33 @@ A script has a command on each line, and `#` begins a comment. Messages only mov
 ## How it works
 Every action is an event, which a device saves before it shows it or passes it on. Devices call out how many events they have from each node, and answer with what the caller lacks. Readiness, spares and verdicts are worked out from the merged ticket and never sent, so there's no leader and nothing to vote on.
 
-In src/, `version`, `plate`, `ticket`, `fate`, `verdict` and `cook` have the rules for one ticket, `node` and `device` those for one node, and `wireless`, `kitchen` and `shift` the simulation.
+In src/, `version`, `plate`, `ticket`, `fate`, `verdict` and `cook` have the rules for one ticket, `node` and `device` those for one node, and `wireless`, `kitchen` and `shift` the simulation. `convergence` and `replay` are only for proofs.
 
 ## What's proved, and what's tested
 Proved, for any one node's copy of a ticket:
-- A dish is ready exactly when it isn't cancelled, and a finished plate that isn't in the bin has every step made to the ticket's latest instructions.
+- Its latest instruction for each step is from the last change that names that step, or else from the order. A cancellation leaves the instructions alone, and the dish is cancelled exactly when one is listed.
+- A dish is ready exactly when it isn't cancelled, and a finished plate that isn't in the bin has every step made to those instructions.
 - A change to steps that no plate has started leaves the ticket's status as it was, and is judged an update. It spoils no plate that hasn't reached those steps.
-- A ready dish has exactly one plate that fills the order. That plate is right, and every other right one is spare.
+- A ready dish has exactly one plate that fills the order. That's the first right plate to be finished, and every other right one is spare.
+- Which change each plate is blamed on, and whether that's a remake or waste, follow the rules in NOTES.md. A plate that can still be used is never the reason for a remake or waste, a cancellation is never a remake, and nothing is a remake while the first plate can still be used.
 - A dish that's neither ready nor cancelled gives one station a task, which the cooking rules allow. No second station is asked to cook it.
-- Two changes give the same instructions in either order, and repeating one does nothing.
+- If it could take either of two pieces of news, it can take both, and the whole ticket is the same in either order. Each may be a change, a cancellation or a cook's work, so long as they aren't the same station's work.
 
-It's also proved that a cooking step records the version on its screen, that a confirmed action is on its device's disk, and that a disk never loses what it has.
+Proved, for any one device:
+- Its queue has each of its tickets' tasks once, oldest order first, and nothing else. So an open order is in the queue of the station that's responsible for it, once that station has the ticket and sees it that way too.
+- While it's running, all that it knows is a replay of its disk, so a restart that finishes gives back what it had. The disk never loses anything.
+- It has a ticket for each order on its disk and no other, and each lists just the changes and cancellations that the disk has for it.
+- It calls out the counts of what's on its disk, and answers with just the events there that the caller lacks. Unless the power fails, it saves all the news that it hears.
+- Unless it's down or the power fails, it confirms every action that the rules allow. What's confirmed is on its disk, records what was asked, and sorts after all that it had heard. A cooking step records the version on its screen.
+
+The proofs stop at one device, and at two pieces of news. Apart from the queue and the either-order rule, they say nothing of a call that panics. The queue's proofs also assume claims that Stet's library doesn't prove.
 
 Only tested, mostly against a plain model under loss, repeats, reordering, splits, crashes and wrong clocks:
-- Every event reaches every node once, and nodes with the same events have the same tickets, and so pick the same plate.
-- The queues list the tickets' tasks, and the tallies add up their plates.
-- Whether a change that cost food is a remake or waste, and which change is blamed.
-- Scripts, reports and exit codes.
+- Every event reaches every node once, after its causes. Nodes with the same events have the same tickets, and so pick the same plate and the same station.
+- A ticket's plates are the cooking that's on the disk, every wasted plate is blamed on something, and a restart never panics.
+- Which unfinished plate leads, and the tallies.
+- The words of the stations' report and of a device's tickets, which are compared with the model line by line. Their columns, scripts and exit codes are tested by examples.
 
-That events arrive without gaps, and that a plate is finished only after its last step, is checked at run time. Nodes trust each other, and the disk is a simulated list of whole events.
+Checked at run time, by a panic: each node's events arrive without gaps or repeats, an order never replaces a ticket, a change comes after its order, and a plate is finished only after its last step. Nodes trust each other, and the disk is a simulated list of whole events.
 
 Nothing is ever forgotten, and a restart replays the whole disk. So a shift of 1,000 orders takes about half a second and 60 MB, but one of 10,000 takes 25 seconds and 600 MB.
