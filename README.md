@@ -55,15 +55,15 @@ Proved, for any one node's copy of a ticket:
 - A dish is ready exactly when it isn't cancelled, and a finished plate that isn't in the bin has every step made to those instructions.
 - A change to steps that no plate has started leaves the ticket's status as it was, and is judged an update. It spoils no plate that hasn't reached those steps.
 - A ready dish has exactly one plate that fills the order. That's the first right plate to be finished, and every other right one is spare.
-- Which change each plate is blamed on, and whether that's a remake or waste, follow the rules in NOTES.md. A plate that can still be used is never the reason for a remake or waste, a cancellation is never a remake, and nothing is a remake while the first plate can still be used.
+- Which change each plate is blamed on, and whether that's a remake or waste, follow the rules in NOTES.md. A change is an update unless it's blamed for a plate that can't be used, a cancellation is never a remake, and nothing is a remake while the first plate can still be used.
 - A dish that's neither ready nor cancelled gives one station a task, which the cooking rules allow. No second station is asked to cook it.
 - If it could take either of two pieces of news, it can take both, and the whole ticket is the same in either order. Each may be a change, a cancellation or a cook's work, so long as they aren't the same station's work.
 
 Proved, for any one device:
-- Its queue has each of its tickets' tasks once, oldest order first, and nothing else. So an open order is in the queue of the station that's responsible for it, once that station has the ticket and sees it that way too.
+- Its queue has each of its tickets' tasks once, oldest order first, and nothing else. So a station's queue has every open order that its own copy makes it responsible for.
 - While it's running, all that it knows is a replay of its disk, so a restart that finishes gives back what it had. The disk never loses anything.
 - It has a ticket for each order on its disk and no other, and each lists just the changes and cancellations that the disk has for it.
-- It calls out the counts of what's on its disk, and answers with just the events there that the caller lacks. Unless the power fails, it saves all the news that it hears.
+- It calls out the counts of what's on its disk, and answers with just the events there that the caller lacks. If it's still up after hearing news, it has saved all of it.
 - Unless it's down or the power fails, it confirms every action that the rules allow. What's confirmed is on its disk, records what was asked, and sorts after all that it had heard. A cooking step records the version on its screen.
 
 The proofs stop at one device, and at two pieces of news. Apart from the queue and the either-order rule, they say nothing of a call that panics. The queue's proofs also assume claims that Stet's library doesn't prove.
