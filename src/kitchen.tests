@@ -79,3 +79,21 @@ test "of two changes that cross, the later by its handheld's clock wins" (is_slo
   expect kitchen.copy_at("grill").latest.map(instruction => instruction.choice)
     == [if is_slow { "rare" } else { "well" }, "none"]
 }
+
+test "a screen's wrong clock doesn't decide which of two changes wins" {
+  has_heard_screen = each(false, true)
+  var kitchen = kitchen_with_order(1, Faults {})
+  if not has_heard_screen { kitchen.undergo(:disconnect(["ann"])) }
+  kitchen.undergo(:set_clock("grill", 3600))
+  kitchen.confirm("grill", :work("ann-1", :start))
+  kitchen.undergo(:set_clock("grill", 0))
+  kitchen.undergo(:sync)
+
+  kitchen.undergo(:disconnect(["ann"]))
+  kitchen.change("bo", "toppings=bacon")
+  kitchen.undergo(:wait(100))
+  kitchen.change("ann", "toppings=none")
+  kitchen.undergo(:connect(["ann"]))
+  kitchen.undergo(:sync)
+  expect kitchen.copy_at("grill").latest[1].choice == "none"
+}
