@@ -6,9 +6,13 @@ import ./event { Event }
 import ./helpers { choices }
 import ./model { Outcome }
 import ./node { Action, Node }
+import ./stamp { Stamp }
 import ./ticket { Order, Work }
 
-type Member { node: Node, heard: List<Event> = [] }
+// A change or a cancellation, with its handheld's clock and the others that its handheld had seen.
+type Asked { event: Event, clock: Stamp, seen: List<Event> }
+
+type Member { node: Node, heard: List<Event> = [], asked: List<Asked> = [], clock_error: Int = 0 }
 
 fn Member.hear(edit self, event: Event) {
   @node.merge(event)
@@ -16,19 +20,25 @@ fn Member.hear(edit self, event: Event) {
 }
 
 fn Member.attempt(edit self, action: Action, now: Int) {
-  event = @node.propose(action, now) catch _ { return }  // Many drawn actions are refused.
+  clock = Stamp { time: now + @clock_error, node: @node.name }
+  event = @node.propose(action, clock.time) catch _ { return }  // Many drawn actions are refused.
+  if event.fact is :amended(_) {
+    @asked.push(Asked { event, clock, seen: @heard.filter(other => other.fact is :amended(_)) })
+  }
+
   @hear(event)
 }
 
 // The first two members are the servers.
 type Crew { members: List<Member>, rng: random.Rng, time: Int = 0 }
 
-fn Crew.new(seed: u64) -> Crew {
+// `order_time` is what Ann's clock says when she takes the order.
+fn Crew.new(seed: u64, order_time: Int = 0) -> Crew {
   servers = ["ann", "bo"].map(name => Member { node: Node(name, :server) })
   stations = ["grill", "oven", "wok"].map(name => Member { node: Node(name, :station) })
   var crew = Crew { members: servers + stations, rng: random.new(seed) }
   order = Order { dish: "burger", station: "grill", choices: choices("patty=a toppings=a") }
-  crew.members[0].attempt(:order(order), 0)
+  crew.members[0].attempt(:order(order), order_time)
   for to in 1..5 { crew.tell(0, to) }
   crew
 }
@@ -100,4 +110,53 @@ test "these histories reach every reason for a verdict" {
   }
 
   expect Outcome.all.filter(outcome => not reached.has(outcome)).is_empty()
+}
+
+// The order in which a member should apply the amendments that it has heard: by their handhelds'
+// clocks, except that each waits for those that its handheld had seen. This reads no event's stamp.
+fn Crew.by_clocks(self, member: Member) -> List<Event> {
+  asked = @members.flat_map(other => other.asked).filter(one => member.heard.has(one.event))
+  var applied = List<Event>()
+  while applied.size < asked.size {
+    ready = asked.filter(one => {
+      not applied.has(one.event) and one.seen.all(other => applied.has(other))
+    })
+
+    applied.push((ready.min_by(one => one.clock) else panic("nothing has seen itself")).event)
+  }
+
+  applied
+}
+
+fn Crew.check_order_of_changes(self, member: Member) {
+  expected = @by_clocks(member)
+  var wanted = choices("patty=a toppings=a")
+  for event in expected {
+    :amended(:change(request)) = event.fact else continue
+    for step, choice in request { wanted[step] = choice }
+  }
+
+  ticket = member.node.tickets["ann-1"]
+  expect ticket.latest.map(instruction => instruction.choice) == wanted.values()
+  expect ticket.amendments.map(amendment => amendment.stamp) == expected.map(event => event.stamp)
+  check_against_model(member.node, member.heard)
+}
+
+const clock_errors: List<Int> = [0, 0, -1000, -10, 10, 1000]
+
+test "changes go by their own handhelds' clocks and what those had seen, whatever any clock says" (
+  seed: u64,
+) {
+  var rng = random.stream(seed, 1)
+  var crew = Crew(seed, order_time: clock_errors[rng.below(clock_errors.size)])
+  for _ in 0..15 {
+    crew.members[rng.below(5)].clock_error = clock_errors[rng.below(clock_errors.size)]
+    for _ in 0..4 {
+      at = crew.move()
+      crew.check_order_of_changes(crew.members[at])
+    }
+  }
+
+  crew.settle()
+  for member in crew.members { crew.check_order_of_changes(member) }
 }
