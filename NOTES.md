@@ -15,7 +15,7 @@
 6. Nodes that have heard the same things show the same tickets, remakes and waste, in whatever order they heard them.
 
 ## Other rules
-- Changes to different steps are all kept. Of two changes to one step, one made after seeing the other wins. Otherwise the later by its handheld's clock does, and then the later name.
+- Changes to different steps are all kept. Of two changes to one step, one made after seeing the other wins. Otherwise the later by its handheld's clock does, and then the later name. The one exception is that a change always comes after every change to that ticket which its handheld had seen, so it can pass another by following one from a fast clock. Screens' clocks and other tickets play no part.
 - A change can't add or remove a step. Leaving something off is a choice, such as `cheese=none`.
 - A cancellation is final, and beats any change or cooking that crosses it.
 - One wrong step spoils the whole plate, and its cook has to bin it before starting again. A good plate can't be binned.

@@ -47,7 +47,7 @@ A script has a command on each line, and `#` begins a comment. Messages only mov
 ## How it works
 Every action is an event, which a device saves before it shows it or passes it on. Devices call out how many events they have from each node, and answer with what the caller lacks. Readiness, spares and verdicts are worked out from the merged ticket and never sent, so there's no leader and nothing to vote on.
 
-In src/, `version`, `plate`, `ticket`, `fate`, `verdict` and `cook` have the rules for one ticket, `node` and `device` those for one node, and `wireless`, `kitchen` and `shift` the simulation. `convergence` and `replay` are only for proofs.
+In src/, `revision`, `version`, `plate`, `ticket`, `fate`, `verdict` and `cook` have the rules for one ticket, `node` and `device` those for one node, and `wireless`, `kitchen` and `shift` the simulation. `convergence` and `replay` are only for proofs.
 
 ## What's proved, and what's tested
 Proved, for any one node's copy of a ticket:

@@ -1,13 +1,15 @@
 // Proves that if a ticket could take either of two pieces of news, it can take both, and is the
 // same whichever comes first. Nothing here is run.
 import ./plate { Plate }
+import ./revision { original }
 import ./stamp { Stamp }
 import ./ticket { Amendment, Ticket, Work, is_moved_on }
 import ./version { Version }
 
 spec fn can_amend(ticket: Ticket, amendment: Amendment) -> Bool {
   ticket.placed < amendment.stamp
-    and every other in ticket.amendments { other.stamp != amendment.stamp }
+    and original < amendment.revision
+    and every other in ticket.amendments { other.revision != amendment.revision }
 }
 
 fn amended(take ticket: Ticket, amendment: Amendment) -> Ticket {
@@ -43,19 +45,21 @@ fn worked(take ticket: Ticket, progress: Progress) -> Ticket {
 
 // Two changes, two cancellations, or one of each.
 pub proof fn amendments_merge_in_either_order(ticket: Ticket, one: Amendment, other: Amendment) {
-  require can_amend(ticket, one) and can_amend(ticket, other) and one.stamp != other.stamp
+  require can_amend(ticket, one) and can_amend(ticket, other) and one.revision != other.revision
 
   claim amended(amended(ticket, one), other) == amended(amended(ticket, other), one)
 
   a = amended(amended(ticket, one), other)
   b = amended(amended(ticket, other), one)
 
-  // Both have the same amendments, sorted by stamp, with no ties.
+  // Both have the same amendments, sorted by revision, with no ties.
   prove is_permutation(a.amendments, ticket.amendments + [one] + [other])
   prove is_permutation(b.amendments, ticket.amendments + [other] + [one])
   prove is_permutation(a.amendments, b.amendments)
-  same_members_sorted(a.amendments, b.amendments, (x, y) => x.stamp < y.stamp)
-  prove every at in 0..a.latest.size { a.latest[at] == b.latest[at] }
+  same_members_sorted(a.amendments, b.amendments, (x, y) => x.revision < y.revision)
+  if one.request is :change(ours) and other.request is :change(theirs) {
+    version.changes_merge_in_either_order(ticket.latest, ours, one.revision, theirs, other.revision)
+  }
 }
 
 // A change or a cancellation, against a start, a finish or a binning.

@@ -22,8 +22,8 @@ fn Member.hear(edit self, event: Event) {
 fn Member.attempt(edit self, action: Action, now: Int) {
   clock = Stamp { time: now + @clock_error, node: @node.name }
   event = @node.propose(action, clock.time) catch _ { return }  // Many drawn actions are refused.
-  if event.fact is :amended(_) {
-    @asked.push(Asked { event, clock, seen: @heard.filter(other => other.fact is :amended(_)) })
+  if event.fact is :amended(_, _) {
+    @asked.push(Asked { event, clock, seen: @heard.filter(other => other.fact is :amended(_, _)) })
   }
 
   @hear(event)
@@ -132,7 +132,7 @@ fn Crew.check_order_of_changes(self, member: Member) {
   expected = @by_clocks(member)
   var wanted = choices("patty=a toppings=a")
   for event in expected {
-    :amended(:change(request)) = event.fact else continue
+    :amended(:change(request), _) = event.fact else continue
     for step, choice in request { wanted[step] = choice }
   }
 

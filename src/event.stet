@@ -1,4 +1,5 @@
 // What nodes save and send each other. An event never changes once it's made.
+import ./revision { Revision }
 import ./stamp { Stamp }
 import ./ticket { Order, Request, Work }
 import ./version { Version }
@@ -7,7 +8,7 @@ import ./version { Version }
 // disconnected handhelds never pick the same one.
 pub type TicketId = Text
 
-pub type Fact = ordered(Order) | amended(Request) | worked(Work, saw: Version)
+pub type Fact = ordered(Order) | amended(Request, Revision) | worked(Work, saw: Version)
 
 pub data Event {
   stamp: Stamp,

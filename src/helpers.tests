@@ -1,6 +1,6 @@
 // Shorthand for the tests of tickets.
 import ./stamp { Stamp }
-import ./ticket { Amendment, Order, Ticket, Work }
+import ./ticket { Amendment, Order, Request, Ticket, Work }
 import ./version { Choices }
 
 // Reads choices such as "patty=rare toppings=none".
@@ -24,13 +24,16 @@ pub fn burger() -> Ticket {
   Ticket(order, Stamp { time: 0, node: "ann" })
 }
 
-pub fn change(edit ticket: Ticket, time: Int, text: Str) {
-  ticket.amend(Amendment { stamp: Stamp { time, node: "ann" }, request: :change(choices(text)) })
+fn amend(edit ticket: Ticket, time: Int, request: Request) {
+  stamp = Stamp { time, node: "ann" }
+  ticket.amend(Amendment { stamp, revision: [stamp], request })
 }
 
-pub fn cancel(edit ticket: Ticket, time: Int) {
-  ticket.amend(Amendment { stamp: Stamp { time, node: "ann" }, request: :cancel })
+pub fn change(edit ticket: Ticket, time: Int, text: Str) {
+  amend(edit ticket, time, :change(choices(text)))
 }
+
+pub fn cancel(edit ticket: Ticket, time: Int) { amend(edit ticket, time, :cancel) }
 
 // The cook sees the ticket as it is now, and does one thing at each time from `time` on.
 pub fn cook(edit ticket: Ticket, time: Int, station: Str, works: [Work]) {

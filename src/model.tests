@@ -1,6 +1,7 @@
 // A slow, plain model of the spec, which works from a pile of events in any order and calls none of
 // the code's rules.
 import ./event { Event }
+import ./revision { Revision }
 import ./stamp { Stamp }
 import ./ticket { Request }
 import ./version { Version }
@@ -15,7 +16,7 @@ pub data ModelPlate {
 }
 
 // A change or a cancellation, and what the guest wanted after it.
-pub data ModelChange { stamp: Stamp, request: Request, wanted: List<Text> }
+pub data ModelChange { stamp: Stamp, revision: Revision, request: Request, wanted: List<Text> }
 
 pub data ModelTicket {
   id: Text,
@@ -32,18 +33,13 @@ pub data ModelTicket {
 pub fn replay(events: [Event], id: Str) -> ModelTicket {
   story = events.filter(event => event.ticket == id).sorted_by(event => event.stamp)
   :ordered(order) = story[0].fact else panic("a ticket begins with its order")
-  var wanted = copy order.choices, changes = List<ModelChange>(), plates = List<ModelPlate>()
+  var changes = List<ModelChange>(), plates = List<ModelPlate>()
   for event in story[1..] {
     stamp = event.stamp
     match event.fact {
       :ordered(_) => panic("two orders have one id")
-      :amended(request) => {
-        if request is :change(choices) {
-          for step, choice in choices { wanted[step] = choice }
-        }
-
-        changes.push(ModelChange { stamp, request, wanted: wanted.values() })
-      }
+      :amended(request, revision) =>
+        changes.push(ModelChange { stamp, revision, request, wanted: [] })
       :worked(work, saw) => {
         station = stamp.node
         if not plates.any(plate => plate.station == station and not plate.is_binned) {
@@ -59,6 +55,17 @@ pub fn replay(events: [Event], id: Str) -> ModelTicket {
         }
       }
     }
+  }
+
+  // crossing.tests checks that revisions are in the order that the handhelds' clocks call for.
+  changes.sort_by(change => change.revision)
+  var wanted = copy order.choices
+  for edit change in changes {
+    if change.request is :change(choices) {
+      for step, choice in choices { wanted[step] = choice }
+    }
+
+    change.wanted = wanted.values()
   }
 
   is_cancelled = changes.any(change => change.request is :cancel)
@@ -127,7 +134,7 @@ fn ModelTicket.stays_wrong(self, plate: ModelPlate, step: Size, from: Size) -> B
   var story = copy @changes[from..]
   last_seen = plate.seen[plate.seen.size - 1][step]
   if plate.is_binned and last_seen.choice != plate.made[step] {
-    story.retain(change => change.stamp <= last_seen.since)
+    story.retain(change => change.revision <= last_seen.since)
   }
 
   not story.is_empty() and story.all(change => change.wanted[step] != plate.made[step])

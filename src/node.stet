@@ -62,7 +62,11 @@ pub fn Node.propose(self, action: Action, now: Int) -> Event {
 
   claim if action is :amend(id, request) {
     succeeds == (@role == :server and @tickets.get(id) is some(ticket) and can_ask(ticket, request))
-      and if succeeds { result.ticket == id and result.fact == :amended(request) }
+      and if succeeds {
+        result.ticket == id
+          and result.fact
+            == :amended(request, @tickets[id].next_revision(Stamp { time: now, node: @name }))
+      }
   }
 
   // A station's work is refused only by the cooking rules, so it can always follow its queue.
@@ -89,8 +93,9 @@ pub fn Node.propose(self, action: Action, now: Int) -> Event {
     }
     :amend(id, request) => {
       @allow_only(:server)
-      check_request(@known(id), request)
-      (id, Fact.amended(request))
+      ticket = @known(id)
+      check_request(ticket, request)
+      (id, Fact.amended(request, ticket.next_revision(Stamp { time: now, node: @name })))
     }
     :work(id, work) => {
       @allow_only(:station)
@@ -152,7 +157,7 @@ pub fn Node.merge(edit self, take event: Event) {
       if stamp.node == @name { @orders_taken += 1 }
     }
     // allow(slow-guard): it only looks through one ticket's amendments, for a repeat.
-    :amended(request) => @tickets[id].amend(Amendment { stamp, request })
+    :amended(request, revision) => @tickets[id].amend(Amendment { stamp, revision, request })
     // allow(slow-guard): it only looks through one ticket's plates, for a repeat.
     :worked(work, saw) => @tickets[id].record(work, saw, stamp)
   }
@@ -168,12 +173,12 @@ pub spec fn is_order_of(event: Event, ticket: Ticket) -> Bool {
     and ticket.placed == event.stamp
     and ticket.dish == order.dish
     and ticket.station == order.station
-    and ticket.ordered == version.first(order.choices, event.stamp)
+    and ticket.ordered == version.first(order.choices)
 }
 
 pub spec fn amendment_in(event: Event) -> Amendment? {
-  :amended(request) = event.fact else return none
-  Amendment { stamp: event.stamp, request }
+  :amended(request, revision) = event.fact else return none
+  Amendment { stamp: event.stamp, revision, request }
 }
 
 spec fn is_merged(before: Ticket?, event: Event, now: Ticket) -> Bool {

@@ -143,8 +143,8 @@ pub fn event_text(node: Node, event: Event) -> Text {
   match event.fact {
     :ordered(order) =>
       "ordered {id}, {order.dish} at {order.station}: {choices_text(order.choices)}"
-    :amended(:change(choices)) => "changed {id}: {choices_text(choices)}"
-    :amended(:cancel) => "cancelled {id}"
+    :amended(:change(choices), _) => "changed {id}: {choices_text(choices)}"
+    :amended(:cancel, _) => "cancelled {id}"
     :worked(:start, saw) => {
       step = steps_started(node.tickets[id], node.name) - 1
       "started {id}: {instruction_text(saw[step])}"

@@ -1,6 +1,7 @@
 // One node's copy of a ticket: what was ordered, how that has changed, and what has been cooked.
 // The result doesn't depend on the order in which different nodes' news is merged into it.
 import ./plate { Plate }
+import ./revision { Revision, original }
 import ./stamp { Stamp }
 import ./version { Choices, Instruction, Version }
 
@@ -8,8 +9,9 @@ pub data Order { dish: Text, station: Text, choices: Choices } where not choices
 
 pub type Request = change(Choices) | cancel
 
-// What a server asked for after placing the order.
-pub data Amendment { stamp: Stamp, request: Request }
+// What a server asked for after placing the order. Its revision says where it comes among the other
+// amendments, and its stamp where it comes among the cooking.
+pub data Amendment { stamp: Stamp, revision: Revision, request: Request }
 
 // Returns none unless it's a change that names this step.
 pub fn Amendment.choice_for(self, step: Str) -> Text? {
@@ -22,7 +24,7 @@ pub fn Amendment.choice_for(self, step: Str) -> Text? {
 // What a cook can do to a dish.
 pub type Work = start | finish | bin
 
-// Both lists are sorted by stamp, so that all nodes have them in the same order.
+// Amendments are sorted by revision and plates by stamp, so that all nodes have them in one order.
 pub type Ticket {
   pub readonly dish: Text,
   pub readonly station: Text,  // Where the dish is made, unless another station takes it on.
@@ -39,10 +41,12 @@ pub type Ticket {
   claim @is_cancelled == any amendment in @amendments { amendment.request is :cancel }
 
   // The order comes first, and no amendment is listed twice.
-  claim every first in @ordered { first.since == @placed }
-  claim every amendment in @amendments { @placed < amendment.stamp }
+  claim every first in @ordered { first.since == original }
+  claim every amendment in @amendments {
+    @placed < amendment.stamp and original < amendment.revision
+  }
   claim every later, b in @amendments {
-    every earlier in 0..later { @amendments[earlier].stamp < b.stamp }
+    every earlier in 0..later { @amendments[earlier].revision < b.revision }
   }
 
   claim every later, b in @plates {
@@ -66,12 +70,12 @@ pub spec fn is_in_force(now: Instruction, first: Instruction, amendments: [Amend
   now.step == first.step
     and (now == first or any amendment in amendments { asked_for(amendment, now) })
     and every amendment in amendments {
-      if amendment.choice_for(now.step) is not none { amendment.stamp <= now.since }
+      if amendment.choice_for(now.step) is not none { amendment.revision <= now.since }
     }
 }
 
 pub spec fn asked_for(amendment: Amendment, instruction: Instruction) -> Bool {
-  amendment.stamp == instruction.since
+  amendment.revision == instruction.since
     and amendment.choice_for(instruction.step) == instruction.choice
 }
 
@@ -83,12 +87,20 @@ pub fn Ticket.new(order: Order, stamp: Stamp) -> Ticket {
     result.ordered[at].step == entry.key and result.ordered[at].choice == entry.value
   }
 
-  latest = version.first(order.choices, stamp)
+  latest = version.first(order.choices)
   Ticket { dish: order.dish, station: order.station, placed: stamp, ordered: latest, latest }
 }
 
+// The revision for an amendment that's made to this copy, on a handheld whose clock says `clock`.
+pub fn Ticket.next_revision(self, clock: Stamp) -> Revision {
+  claim original < result and every seen in @amendments { seen.revision < result }
+
+  revision.after(@amendments.last()?.revision else original, clock)
+}
+
 pub fn Ticket.amend(edit self, take amendment: Amendment) {
-  require @placed < amendment.stamp and @amendments.all(other => other.stamp != amendment.stamp)
+  require @placed < amendment.stamp and original < amendment.revision
+  require @amendments.all(other => other.revision != amendment.revision)
 
   // The amendment is added to the others, and a cancellation leaves the instructions alone.
   claim has_same_order(self, old self) and @plates == old @plates
@@ -96,7 +108,7 @@ pub fn Ticket.amend(edit self, take amendment: Amendment) {
   claim if old amendment.request is :cancel { @latest == old @latest }
   claim @is_cancelled == (old @is_cancelled or old amendment.request is :cancel)
   claim if old amendment.request is :change(choices) {
-    @latest == version.changed(old @latest, choices, old amendment.stamp)
+    @latest == version.changed(old @latest, choices, old amendment.revision)
   }
 
   // A change spoils no plate that hasn't reached its steps. If none has, it causes no remake.
@@ -113,11 +125,11 @@ pub fn Ticket.amend(edit self, take amendment: Amendment) {
   }
 
   match amendment.request {
-    :change(choices) => @latest = version.changed(@latest, choices, amendment.stamp)
+    :change(choices) => @latest = version.changed(@latest, choices, amendment.revision)
     :cancel => @is_cancelled = true
   }
 
-  at = @amendments.partition_point(other => other.stamp < amendment.stamp)
+  at = @amendments.partition_point(other => other.revision < amendment.revision)
   @amendments.insert(at, amendment)
 }
 

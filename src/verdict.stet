@@ -12,7 +12,7 @@ pub type Verdict = update | remake | waste
 fn is_too_late(amendment: Amendment, plate: Plate, step: Size) -> Bool {
   plate.binned is some(saw)
     and saw[step].choice != plate.made(step)
-    and saw[step].since < amendment.stamp
+    and saw[step].since < amendment.revision
 }
 
 // Returns the change from which a started step has been wrong ever since.
@@ -89,6 +89,7 @@ pub fn of_amendments(ticket: Ticket) -> List<Verdict> {
     not result.has(:remake)
   }
 
+  proof good_plates_are_never_spoiled(ticket)
   spoilers = ticket.plates.map(plate => spoiler(ticket, plate))
   List.filled_by(ticket.amendments.size, at => judge(ticket, spoilers, at))
 }
@@ -116,6 +117,14 @@ fn judge(ticket: Ticket, spoilers: [Size?], at: Size) -> Verdict {
 
 // The rest of this file is for the claims above.
 
+proof fn good_plates_are_never_spoiled(ticket: Ticket) {
+  claim every plate in ticket.plates {
+    every at in 0..ticket.amendments.size {
+      if ticket.can_use(plate) { not spoils(ticket, at, plate) }
+    }
+  }
+}
+
 spec fn fits(ticket: Ticket, plate: Plate) -> Bool {
   plate.steps.size <= ticket.latest.size
     and (plate.binned is not some(saw) or saw.size == ticket.latest.size)
@@ -133,7 +142,9 @@ spec fn could_spoil(ticket: Ticket, at: Int, plate: Plate) -> Bool {
 spec fn agrees(ticket: Ticket, at: Int, plate: Plate, step: Int) -> Bool? {
   amendment = ticket.amendments[at]
   made = plate.steps[step][step].choice
-  if plate.binned is some(saw) and saw[step].choice != made and amendment.stamp > saw[step].since {
+  if plate.binned is some(saw)
+      and saw[step].choice != made
+      and amendment.revision > saw[step].since {
     return none
   }
 

@@ -1,13 +1,15 @@
-fn at(time: Int, node: Str) -> Stamp { Stamp { time, node } }
+import ./stamp { Stamp }
+
+fn at(time: Int, node: Str) -> Revision { [Stamp { time, node }] }
 
 fn burger() -> Version {
-  first(Map.of_pairs([("patty", "medium"), ("toppings", "onion")]), at(1, "ann"))
+  first(Map.of_pairs([("patty", "medium"), ("toppings", "onion")]))
 }
 
-fn with_change(version: Version, step: Str, choice: Str, stamp: Stamp) -> Version {
+fn with_change(version: Version, step: Str, choice: Str, revision: Revision) -> Version {
   var choices = Map<Text, Text>()
   choices[step] = choice
-  changed(version, choices, stamp)
+  changed(version, choices, revision)
 }
 
 fn choices_of(version: Version) -> List<Text> { version.map(each => each.choice) }
