@@ -16,6 +16,11 @@ pub const original: Revision = []
 pub fn after(seen: Revision, clock: Stamp) -> Revision {
   claim seen < result
 
+  // It keeps the readings up to the first that the clock has passed, and ends with the clock's.
+  claim 1 <= result.size <= seen.size + 1 and result[result.size - 1] == clock
+  claim every at in 0..result.size - 1 { result[at] == seen[at] and clock <= seen[at] }
+  claim result.size > seen.size or seen[result.size - 1] < clock
+
   ahead = seen.find_where(other => other < clock) else seen.size
   seen[..ahead] + [clock]
 }

@@ -98,6 +98,16 @@ pub fn Ticket.next_revision(self, clock: Stamp) -> Revision {
   revision.after(@amendments.last()?.revision else original, clock)
 }
 
+// Of two amendments, the later by its handheld's clock comes last, unless the other has to wait for
+// one that it had seen. Nothing else on either copy matters, such as the cooking or the order's
+// time.
+pub proof fn the_later_clock_wins(ours: Ticket, clock: Stamp, theirs: Ticket, later: Stamp) {
+  require clock < later
+  require every seen in ours.amendments { seen.revision < theirs.next_revision(later) }
+
+  claim ours.next_revision(clock) < theirs.next_revision(later)
+}
+
 pub fn Ticket.amend(edit self, take amendment: Amendment) {
   require @placed < amendment.stamp and original < amendment.revision
   require @amendments.all(other => other.revision != amendment.revision)
