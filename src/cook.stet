@@ -20,6 +20,19 @@ pub fn refusal(ticket: Ticket, station: Str, work: Work) -> Refusal? {
     (work == :bin) == not ticket.can_use(ticket.plates[at])
   }
 
+  // Any station may take on an open dish, and carry on with a good plate, even if it's a spare. It
+  // finishes one only after the last step.
+  claim if ticket.status() is not :ready | :cancelled and ticket.plate_at(station) is none {
+    (result is none) == (work == :start)
+  }
+
+  claim if ticket.status() is not :ready | :cancelled and ticket.plate_at(station) is some(at) {
+    if ticket.can_use(ticket.plates[at]) and work is not :bin {
+      (result is none)
+        == ((work == :finish) == (ticket.plates[at].steps.size == ticket.latest.size))
+    }
+  }
+
   if work is not :bin {
     if ticket.is_cancelled { return :cancelled }
     if ticket.status() == :ready { return :already_ready }
@@ -60,6 +73,11 @@ pub fn task(ticket: Ticket, station: Str) -> Work? {
 
   claim if result is some(:start | :finish) { station == responsible(ticket) }
   claim if result is some(work) { refusal(ticket, station, work) is none }
+
+  // A cook is told to bin every plate that can't be used, even if the dish is no longer theirs.
+  claim (result == :bin) == any plate in ticket.plates {
+    plate.station == station and plate.binned is none and not ticket.can_use(plate)
+  }
 
   own = ticket.plate_at(station)
   if own is some(at) and not ticket.can_use(ticket.plates[at]) { return :bin }
