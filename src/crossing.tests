@@ -8,6 +8,8 @@ import ./model { Outcome }
 import ./node { Action, Node }
 import ./stamp { Stamp }
 import ./ticket { Order, Work }
+import ./version { Choices }
+import ./verdict
 
 // A change or a cancellation, with its handheld's clock and the others that its handheld had seen.
 type Asked { event: Event, clock: Stamp, seen: List<Event> }
@@ -96,6 +98,33 @@ test "every verdict and every blame matches the model, however things cross" (se
   for member in crew.members {
     check_against_model(member.node, member.heard)
     expect member.node.tickets == crew.members[0].node.tickets
+  }
+}
+
+// Whether this member had begun one of a change's steps by the time that the change reached it.
+fn Member.had_begun(self, change: Stamp, request: Choices) -> Bool {
+  reached = @heard.find_where(event => event.stamp == change) else panic("it has heard everything")
+  ticket = model.replay(@heard[..reached], "ann-1")
+  ticket.plates.any(plate => {
+    plate.station == @node.name and ticket.steps[..plate.made.size].any(step => request.has(step))
+  })
+}
+
+// The proofs only cover a change while its steps are still unstarted.
+test "a change that reached each cook before they began its steps stays an update" (seed: u64) {
+  var crew = Crew(seed)
+  for _ in 0..6 {
+    for _ in 0..10 { _ = crew.move() }
+    var settled = copy crew
+    settled.settle()
+    ticket = settled.members[0].node.tickets["ann-1"]
+    for at, judged in verdict.of_amendments(ticket) {
+      amendment = ticket.amendments[at]
+      :change(request) = amendment.request else continue
+      if not settled.members.any(member => member.had_begun(amendment.stamp, request)) {
+        expect judged == :update
+      }
+    }
   }
 }
 
