@@ -92,3 +92,17 @@ test "a stale plate is waste if the right one was begun before it, and a remake 
   ticket.record(:start, burger().latest, Stamp { time, node: "oven" })
   expect of_amendments(ticket) == [if is_right_first { :waste } else { :remake }]
 }
+
+test "a plate that's never right again doesn't turn a remake into waste" {
+  is_remade = each(true, false)
+  var ticket = burger_with_patty_on()
+  cook(edit ticket, 2, "oven", whole_burger)
+  change(edit ticket, 5, "patty=rare")
+  cook(edit ticket, 6, "grill", if is_remade { [:bin, :start] } else { [:bin] })
+  expect of_amendments(ticket) == [:remake]
+
+  // This puts the oven's patty right, but makes its toppings wrong. It calls for a second remake
+  // only if the first was begun.
+  change(edit ticket, 8, "patty=medium toppings=none")
+  expect of_amendments(ticket) == [:remake, if is_remade { :remake } else { :update }]
+}
