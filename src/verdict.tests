@@ -1,5 +1,8 @@
+import random
+import ./cook as rules
 import ./helpers { burger, cancel, change, cook, whole_burger }
 import ./stamp { Stamp }
+import ./ticket { Work }
 
 fn burger_with_patty_on() -> Ticket {
   var ticket = burger()
@@ -105,4 +108,32 @@ test "a plate that's never right again doesn't turn a remake into waste" {
   // only if the first was begun.
   change(edit ticket, 8, "patty=medium toppings=none")
   expect of_amendments(ticket) == [:remake, if is_remade { :remake } else { :update }]
+}
+
+// A change that left nothing to serve, and how many plates had been begun by then.
+type Loss { at: Size, plates: Size }
+
+// Everyone hears everything at once here, so the test can watch which plates are usable.
+test "a change that leaves no usable plate isn't waste, until one of them is usable again" (
+  seed: u64,
+) {
+  var rng = random.new(seed), ticket = burger(), losses = List<Loss>()
+  for time in 1..60 {
+    if rng.below(3) == 0 {
+      patty = ["", "patty=medium", "patty=rare"][rng.below(3)]
+      toppings = ["", "toppings=onion", "toppings=none"][rng.below(3)]
+      change(edit ticket, time, "{patty} {toppings}")
+      if ticket.status() == :remake {
+        losses.push(Loss { at: ticket.amendments.size - 1, plates: ticket.plates.size })
+      }
+    } else {
+      station = ["grill", "oven", "wok"][rng.below(3)]
+      work = Work.all[rng.below(3)]
+      if rules.refusal(ticket, station, work) is none { cook(edit ticket, time, station, [work]) }
+    }
+
+    losses.retain(loss => not ticket.plates[..loss.plates].any(plate => ticket.can_use(plate)))
+    verdicts = of_amendments(ticket)
+    for loss in losses { expect verdicts[loss.at] != :waste }
+  }
 }
