@@ -23,7 +23,7 @@
 - A spoiled plate counts as wasted at once, whether or not it's finished or binned. Spares are counted apart, and become waste if the dish is then changed or cancelled.
 - Any station may take on a dish that isn't ready. A new order or a remake is queued at the station that the order names.
 - The good plate that was finished first fills the order. Until one is, the one with the most steps leads, and then the oldest. The others are spare even if unfinished. They leave their queues, but their cooks may carry on until the dish is ready.
-- A plate is blamed on the first change that left it wrong for good, or on the cancellation if that came first, whether or not its cook had heard of it. A change that's undone is only blamed if the cook binned the plate for it. Every other change is an update, even one that a later change has replaced.
+- A plate is blamed on the first change that left it wrong for good, or on the cancellation if that came first, whether or not its cook had heard of it. A change that's undone is only blamed if a cook binned a plate for it. Once a change has cost one plate, it also takes the blame for any other that has been wrong ever since, even if at a different step by now. Every other change is an update, even one that a later change has replaced.
 - A change that spoils a plate is waste and not a remake if an earlier plate can carry on: one that was begun before the change, or before every plate that it spoiled. It's also waste if the dish is cancelled and no plate outlasted the change. A remake counts even if its cook began it without hearing of the cancellation. Cancelling a dish that nobody has started is an update.
 - Verdicts and tallies follow what a node knows now, so late news can revise them.
 - "Remakes required" lists a dish until its new plate is started. Queues and lists have the oldest order first.

@@ -23,8 +23,7 @@ pub fn check_against_model(node: Node, disk: [Event]) {
     expect ticket.latest.map(instruction => instruction.choice) == expected.wanted
     expect ticket.status().name == expected.status()
     expect fate.of_plates(ticket).map(found => Text(found.name)) == expected_fates
-    expect ticket.plates.map(plate => verdict.spoiler(ticket, plate))
-      == expected.plates.map(plate => expected.blame(plate))
+    expect verdict.blames(ticket) == expected.plates.map(plate => expected.blame(plate))
     expect verdict.of_amendments(ticket).map(found => Text(found.name))
       == expected.outcomes().map(outcome => Text(outcome.verdict))
     check_verdicts(ticket)
@@ -41,8 +40,8 @@ pub fn check_against_model(node: Node, disk: [Event]) {
 // Every wasted plate is blamed on something, and nothing is blamed without a wasted plate.
 fn check_verdicts(ticket: Ticket) {
   verdicts = verdict.of_amendments(ticket)
-  for plate in ticket.plates {
-    expect (verdict.spoiler(ticket, plate) is none) == ticket.can_use(plate)
+  for at, cause in verdict.blames(ticket) {
+    expect (cause is none) == ticket.can_use(ticket.plates[at])
   }
 
   wasted = ticket.plates.count(plate => not ticket.can_use(plate))

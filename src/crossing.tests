@@ -52,6 +52,7 @@ fn Crew.tell(edit self, from: Size, to: Size) {
 
 const changes: List<Text> = [
   "patty=a", "patty=b", "toppings=a", "toppings=b", "toppings=c", "patty=b toppings=a",
+  "patty=a toppings=b",
 ]
 
 // Returns the position of the one member that may have changed.
@@ -130,7 +131,7 @@ test "a change that reached each cook before they began its steps stays an updat
 
 test "these histories reach every reason for a verdict" {
   var reached = Set<Outcome>()
-  for seed in 0..100 {
+  for seed in 0..500 {
     var crew = Crew(u64(seed))
     for _ in 0..30 { _ = crew.move() }
     crew.settle()

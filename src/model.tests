@@ -140,8 +140,8 @@ fn ModelTicket.stays_wrong(self, plate: ModelPlate, step: Size, from: Size) -> B
   not story.is_empty() and story.all(change => change.wanted[step] != plate.made[step])
 }
 
-// The position of the change that a plate is blamed on.
-pub fn ModelTicket.blame(self, plate: ModelPlate) -> Size? {
+// The position of the first change that spoiled a plate and wasn't undone.
+fn ModelTicket.spoiler(self, plate: ModelPlate) -> Size? {
   for at, change in @changes {
     if change.request is :cancel
         or any step in 0..plate.made.size { @stays_wrong(plate, step, at) } {
@@ -150,6 +150,26 @@ pub fn ModelTicket.blame(self, plate: ModelPlate) -> Size? {
   }
 
   none
+}
+
+// Whether the guest wanted something else after this change, at a step that was cooked to an
+// earlier one. A step that the plate was binned over stays wrong.
+fn ModelTicket.is_wrong_at(self, plate: ModelPlate, change: ModelChange) -> Bool {
+  any step in 0..plate.made.size {
+    last_seen = plate.seen[plate.seen.size - 1][step]
+    is_binned_for = plate.is_binned and last_seen.choice != plate.made[step]
+    plate.seen[step][step].since < change.revision
+      and (change.wanted[step] != plate.made[step]
+        or (is_binned_for and last_seen.since <= change.revision))
+  }
+}
+
+// The position of the change that a plate is blamed on: its spoiler, or an earlier change that's
+// another plate's spoiler, if this one was wrong all the way from there.
+pub fn ModelTicket.blame(self, plate: ModelPlate) -> Size? {
+  own = try @spoiler(plate)
+  causes = @plates.filter_map(other => @spoiler(other)).filter(at => at <= own)
+  causes.filter(at => @changes[at..own].all(change => @is_wrong_at(plate, change))).min()
 }
 
 // Why a change got its verdict.

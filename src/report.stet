@@ -84,7 +84,7 @@ fn task_row(node: Node, task: Task) -> List<Text> {
 
 // The reason for a remake is the amendment that spoiled the last good plate.
 fn remake_row(id: TicketId, ticket: Ticket) -> List<Text> {
-  last = ticket.plates.filter_map(plate => verdict.spoiler(ticket, plate)).max()
+  last = verdict.blames(ticket).filter_map(cause => cause).max()
     else panic("a plate is only wasted by an amendment")
   [id, ticket.dish, "at {ticket.station}, since {amendment_text(ticket.amendments[last])}"]
 }

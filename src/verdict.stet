@@ -15,13 +15,13 @@ fn is_too_late(amendment: Amendment, plate: Plate, step: Size) -> Bool {
     and saw[step].since < amendment.revision
 }
 
-// Returns the change from which a started step has been wrong ever since.
-fn spoiler_of_step(ticket: Ticket, plate: Plate, step: Size) -> Size? {
-  proved require fits(ticket, plate) and step < plate.steps.size
-  claim is_first_to_spoil(ticket, plate, step, result, ticket.amendments.size)
+// Returns the change from which a started step has been wrong, among the amendments before `end`.
+fn spoiler_of_step(ticket: Ticket, plate: Plate, step: Size, end: Size) -> Size? {
+  proved require fits(ticket, plate) and step < plate.steps.size and end <= ticket.amendments.size
+  claim is_first_to_spoil(ticket, plate, step, result, end)
 
   var spoiler: Size? = none
-  for at, amendment in ticket.amendments {
+  for at, amendment in ticket.amendments[..end] {
     invariant is_first_to_spoil(ticket, plate, step, spoiler, at)
 
     if is_too_late(amendment, plate, step) { break }
@@ -32,9 +32,9 @@ fn spoiler_of_step(ticket: Ticket, plate: Plate, step: Size) -> Size? {
   spoiler
 }
 
-// Returns the position of the first amendment that made a plate useless, or none if it's still
-// good.
-pub fn spoiler(ticket: Ticket, plate: Plate) -> Size? {
+// Returns the position of the first amendment that made a plate useless and wasn't undone, or none
+// if it's still good.
+fn spoiler(ticket: Ticket, plate: Plate) -> Size? {
   proved require fits(ticket, plate)
   claim if result is some(at) { at < ticket.amendments.size and spoils(ticket, at, plate) }
   claim every at in 0..(result else ticket.amendments.size) { not spoils(ticket, at, plate) }
@@ -48,11 +48,56 @@ pub fn spoiler(ticket: Ticket, plate: Plate) -> Size? {
       }
     }
 
-    at = spoiler_of_step(ticket, plate, step) else continue
+    at = spoiler_of_step(ticket, plate, step, ticket.amendments.size) else continue
     first = min(at, first else at)
   }
 
   first
+}
+
+// Whether a plate had a wrong step once the amendment at `at` was made. A step that was cooked to
+// that amendment or a later one wasn't wrong, or hadn't started.
+fn was_wrong(ticket: Ticket, plate: Plate, at: Size) -> Bool {
+  proved require fits(ticket, plate) and at < ticket.amendments.size
+  claim result == is_wrong_after(ticket, at, plate)
+
+  for step, saw in plate.steps {
+    if saw[step].since < ticket.amendments[at].revision
+        and spoiler_of_step(ticket, plate, step, at + 1) is not none {
+      return true
+    }
+  }
+
+  false
+}
+
+// Undoing a change doesn't save a plate that another has made wrong in the meantime. So if that
+// change cost some other plate, this one was lost with it, and mustn't count as carrying on.
+fn blame(ticket: Ticket, spoilers: [Size?], plate: Plate) -> Size? {
+  proved require fits(ticket, plate)
+  proved require every at in 0..ticket.amendments.size {
+    spoilers.has(at) == costs_a_plate(ticket, at)
+  }
+
+  claim is_first_to_lose(ticket, plate, result)
+
+  own = try spoiler(ticket, plate)
+  var first = own
+  for at in reverse 0..own {
+    if not was_wrong(ticket, plate, at) { break }
+    if spoilers.has(at) { first = at }
+  }
+
+  first
+}
+
+// Returns the position of the amendment that each plate is blamed on, or none if it's still good.
+pub fn blames(ticket: Ticket) -> List<Size?> {
+  claim result.size == ticket.plates.size
+  claim every position, plate in ticket.plates { is_first_to_lose(ticket, plate, result[position]) }
+
+  spoilers = ticket.plates.map(plate => spoiler(ticket, plate))
+  ticket.plates.map(plate => blame(ticket, spoilers, plate))
 }
 
 // Returns a verdict for each of the ticket's amendments.
@@ -90,23 +135,23 @@ pub fn of_amendments(ticket: Ticket) -> List<Verdict> {
   }
 
   proof good_plates_are_never_spoiled(ticket)
-  spoilers = ticket.plates.map(plate => spoiler(ticket, plate))
-  List.filled_by(ticket.amendments.size, at => judge(ticket, spoilers, at))
+  blamed = blames(ticket)
+  List.filled_by(ticket.amendments.size, at => judge(ticket, blamed, at))
 }
 
-fn judge(ticket: Ticket, spoilers: [Size?], at: Size) -> Verdict {
-  proved require at < ticket.amendments.size and spoilers.size == ticket.plates.size
+fn judge(ticket: Ticket, blamed: [Size?], at: Size) -> Verdict {
+  proved require at < ticket.amendments.size and blamed.size == ticket.plates.size
   proved require every position, plate in ticket.plates {
-    (spoilers[position] == at) == is_blamed(ticket, at, plate)
-      and (spoilers[position] is not some(other) or other > at) == outlasts(ticket, at, plate)
+    (blamed[position] == at) == is_blamed(ticket, at, plate)
+      and (blamed[position] is not some(other) or other > at) == outlasts(ticket, at, plate)
   }
 
   claim if result != :update { (result == :waste) == needs_no_remake(ticket, at) }
 
   // Plates are in the order that they were begun, so these are the oldest that it spoiled, and the
   // oldest that outlasted it.
-  lost = spoilers.find(at) else return :update
-  survivor = spoilers.find_where(spoiler => spoiler is not some(other) or other > at) else {
+  lost = blamed.find(at) else return :update
+  survivor = blamed.find_where(cause => cause is not some(other) or other > at) else {
     return if ticket.is_cancelled { :waste } else { :remake }
   }
 
@@ -169,12 +214,43 @@ spec fn spoils(ticket: Ticket, at: Int, plate: Plate) -> Bool {
   }
 }
 
+// Whether an amendment is the first to spoil some plate.
+spec fn costs_a_plate(ticket: Ticket, at: Int) -> Bool {
+  any plate in ticket.plates {
+    spoils(ticket, at, plate) and every earlier in 0..at { not spoils(ticket, earlier, plate) }
+  }
+}
+
+spec fn is_wrong_after(ticket: Ticket, at: Int, plate: Plate) -> Bool {
+  any step in 0..plate.steps.size {
+    plate.steps[step][step].since < ticket.amendments[at].revision
+      and any cause in 0..at + 1 { spoils_step(ticket, cause, plate, step, at + 1) }
+  }
+}
+
+// Whether an amendment spoiled a plate, or cost another and left this one wrong until it was
+// spoiled.
+spec fn loses(ticket: Ticket, at: Int, plate: Plate) -> Bool {
+  spoils(ticket, at, plate)
+    or (costs_a_plate(ticket, at) and any end in at + 1..ticket.amendments.size {
+      spoils(ticket, end, plate)
+        and every between in at..end { is_wrong_after(ticket, between, plate) }
+    })
+}
+
+spec fn is_first_to_lose(ticket: Ticket, plate: Plate, first: Size?) -> Bool {
+  (first is not some(at) or (at < ticket.amendments.size and loses(ticket, at, plate)))
+    and every earlier in 0..(first else ticket.amendments.size) {
+      not loses(ticket, earlier, plate)
+    }
+}
+
 spec fn outlasts(ticket: Ticket, at: Int, plate: Plate) -> Bool {
-  every earlier in 0..at + 1 { not spoils(ticket, earlier, plate) }
+  every earlier in 0..at + 1 { not loses(ticket, earlier, plate) }
 }
 
 spec fn is_blamed(ticket: Ticket, at: Int, plate: Plate) -> Bool {
-  spoils(ticket, at, plate) and outlasts(ticket, at - 1, plate)
+  loses(ticket, at, plate) and outlasts(ticket, at - 1, plate)
 }
 
 spec fn needs_no_remake(ticket: Ticket, at: Int) -> Bool {
