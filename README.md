@@ -24,7 +24,7 @@ The first example ends like this:
 It exits with 1 for a mistake in a script, 2 for a wrong option or a script that can't be read, and 3 if output was lost. An action that a device refuses is just part of the story.
 
 ## Scripts
-A script has a command on each line, and `#` begins a comment. Messages only move during `wait` and `sync`.
+A script has a command on each line, and `#` begins a comment, even inside a word. Messages only move during `wait` and `sync`.
 
 | Line | What it does |
 |-|-|
@@ -39,7 +39,7 @@ A script has a command on each line, and `#` begins a comment. Messages only mov
 | `seed 7` | Chooses which messages those are, for the whole script. |
 | `disconnect grill bo`, `connect grill` | Cuts devices off from all but each other, or brings them back. |
 | `crash grill`, `restart grill` | Cuts the power, or starts again from the disk. |
-| `crash grill saving 2` | Cuts the power during the next save, once at most 2 of its events are on the disk. |
+| `crash grill saving 2` | Cuts the power during the next save, once at most 2 of its events are on the disk. A `crash` or a `restart` before then calls it off. |
 | `clock bo -30` | Makes a clock wrong. Time moves on by 1 at each action and each tick. |
 | `show` | Prints the stations' report, which every script also ends with. |
 | `tickets ann` | Prints a device's tickets, with each change's verdict and the version that each step saw. |
@@ -52,11 +52,12 @@ In src/, `revision`, `version`, `plate`, `ticket`, `fate`, `verdict` and `cook` 
 ## What's proved, and what's tested
 Proved, for any one node's copy of a ticket:
 - Its latest instruction for each step is from the last change that names that step, or else from the order. A cancellation leaves the instructions alone, and the dish is cancelled exactly when one is listed.
+- A change comes after those that its handheld had seen on that ticket. Unless one of those holds it back, it comes before any with a later clock.
 - A dish is ready exactly when it isn't cancelled, and a finished plate that isn't in the bin has every step made to those instructions.
-- A change to steps that no plate has started leaves the ticket's status as it was, and is judged an update. It spoils no plate that hasn't reached those steps.
+- A change to steps that no plate has started leaves the ticket's status as it was, and is judged an update while they're unstarted. It spoils no plate that hasn't reached those steps.
 - A ready dish has exactly one plate that fills the order. That's the first right plate to be finished, and every other right one is spare.
 - Which change each plate is blamed on, and whether that's a remake or waste, follow the rules in NOTES.md. A change is an update unless it's blamed for a plate that can't be used, a cancellation is never a remake, and nothing is a remake while the first plate can still be used.
-- A dish that's neither ready nor cancelled gives one station a task, which the cooking rules allow. No second station is asked to cook it.
+- A dish that's neither ready nor cancelled gives one station a task, which the cooking rules allow. No second station is asked to cook it, but any may take it on. A cook is told to bin a plate exactly when it can't be used.
 - If it could take either of two pieces of news, it can take both, and the whole ticket is the same in either order. Each may be a change, a cancellation or a cook's work, so long as they aren't the same station's work.
 
 Proved, for any one device:
@@ -71,9 +72,10 @@ The proofs stop at one device, and at two pieces of news. Apart from the queue a
 Only tested, mostly against a plain model under loss, repeats, reordering, splits, crashes and wrong clocks:
 - Every event reaches every node once, after its causes. Nodes with the same events have the same tickets, and so pick the same plate and the same station.
 - A ticket's plates are the cooking that's on the disk, every wasted plate is blamed on something, and a restart never panics.
+- A change that reached each cook before they began its steps stays an update once they're cooked. One that leaves no usable plate isn't called waste until one of them is usable again.
 - Which unfinished plate leads, and the tallies.
 - The words of the stations' report and of a device's tickets, which are compared with the model line by line. Their columns, scripts and exit codes are tested by examples.
 
 Checked at run time, by a panic: each node's events arrive without gaps or repeats, an order never replaces a ticket, a change comes after its order, and a plate is finished only after its last step. Nodes trust each other, and the disk is a simulated list of whole events.
 
-Nothing is ever forgotten, and a restart replays the whole disk. So a shift of 1,000 orders takes about half a second and 60 MB, but one of 10,000 takes 25 seconds and 600 MB.
+Nothing is ever forgotten, and a restart replays the whole disk. So a shift of 1,000 orders takes about half a second and 60 MB, but one of 10,000 takes 20 seconds and 600 MB. Each call is answered with all that the caller lacks, so long delays cost too: 1,000 orders with `--delay 1000` take 20 seconds and over 2 GB.
