@@ -15,7 +15,7 @@ import ./verdict
 pub fn check_against_model(node: Node, disk: [Event]) {
   orders = disk.filter(event => event.fact is :ordered(_)).sorted_by(event => event.stamp)
   expect node.tickets.size == orders.size
-  var queue = List<(Text, Text)>(), fates = List<Text>()
+  var queue = List<(Text, Text)>(), ready = List<Text>(), fates = List<Text>()
   for order in orders {
     ticket = node.tickets[order.ticket]
     expected = model.replay(disk, order.ticket)
@@ -28,10 +28,12 @@ pub fn check_against_model(node: Node, disk: [Event]) {
       == expected.outcomes().map(outcome => Text(outcome.verdict))
     check_verdicts(ticket)
     if expected.task(node.name) is some(work) { queue.push((order.ticket, work)) }
+    if expected.status() == "ready" { ready.push(order.ticket) }
     fates.append(expected_fates)
   }
 
   expect node.queue().map(task => (task.ticket, Text(task.work.name))) == queue
+  expect node.ready_to_serve() == ready
   totals = tally.of_tickets(node.tickets)
   expect totals.wasted.values().sum() == fates.count(found => found == "wasted")
   expect totals.spare.values().sum() == fates.count(found => found == "spare")

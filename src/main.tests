@@ -22,6 +22,8 @@ test "the spec's story" with scenarios {
       Queue at grill:
         ann-2  burger  start toppings=onion
       Remakes required: none
+      Ready to serve:
+        ann-1  burger  at grill
       Tickets: waiting 0, cooking 1, ready 1, remake 0, cancelled 0
       Changes: update 0, remake 0, waste 0
       Spare dishes: 0
@@ -32,6 +34,7 @@ test "the spec's story" with scenarios {
         ann-2  burger  start toppings=none
       Remakes required:
         ann-1  burger  at grill, since ann asked for toppings=pickles
+      Ready to serve: none
       Tickets: waiting 0, cooking 1, ready 0, remake 1, cancelled 0
       Changes: update 1, remake 1, waste 0
       Spare dishes: 0
@@ -62,6 +65,8 @@ test "two stations make the same dish" with scenarios {
       Queue at grill: none
       Queue at oven: none
       Remakes required: none
+      Ready to serve:
+        ann-1  melt  at grill
       Tickets: waiting 0, cooking 0, ready 1, remake 0, cancelled 0
       Changes: update 0, remake 0, waste 0
       Spare dishes: 1 (melt 1)

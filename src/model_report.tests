@@ -30,6 +30,7 @@ fn section(names: [Text], tickets: [ModelTicket]) -> List<Text> {
   }
 
   lines.append(listing("Remakes required", tickets.filter_map(remake)))
+  lines.append(listing("Ready to serve", tickets.filter_map(ready)))
   statuses = tickets.map(ticket => ticket.status())
   verdicts = tickets.flat_map(ticket => ticket.outcomes().map(outcome => Text(outcome.verdict)))
   lines.push("Tickets: {counts(["waiting", "cooking", "ready", "remake", "cancelled"], statuses)}")
@@ -63,6 +64,11 @@ fn remake(ticket: ModelTicket) -> Text? {
   if ticket.status() != "remake" { return none }
   at = ticket.outcomes().find(:still_to_make) else panic("a remake has a reason")
   "{ticket.id} {ticket.dish} at {ticket.station}, since {change_text(ticket.changes[at])}"
+}
+
+fn ready(ticket: ModelTicket) -> Text? {
+  if ticket.status() != "ready" { return none }
+  "{ticket.id} {ticket.dish} at {ticket.plates[try ticket.chosen()].station}"
 }
 
 fn change_text(change: ModelChange) -> Text {

@@ -27,10 +27,15 @@ pub type Node {
   orders_taken: Int = 0,
   latest_time: Int = 0,
   queued: Set<TicketId> = Set(),  // The tickets that have a task for this node.
+  ready: Set<TicketId> = Set(),   // The tickets whose dishes are ready to serve.
 }
   // A ticket is queued exactly when it has a task for this node.
   claim every id in @queued { @tickets.has(id) }
   claim every id, ticket in @tickets { @queued.has(id) == (cook.task(ticket, @name) is not none) }
+
+  // It's listed as ready exactly when it is.
+  claim every id in @ready { @tickets.has(id) }
+  claim every id, ticket in @tickets { @ready.has(id) == (ticket.status() == :ready) }
 
   // Each node's events are numbered without gaps or repeats, and none is from the future.
   claim every author, made in @events {
@@ -163,6 +168,7 @@ pub fn Node.merge(edit self, take event: Event) {
   }
 
   if cook.task(@tickets[id], @name) is none { _ = @queued.swap_remove(id) } else { @queued.add(id) }
+  if @tickets[id].status() == :ready { @ready.add(id) } else { _ = @ready.swap_remove(id) }
   @latest_time = max(@latest_time, stamp.time)
   @events.get_or_insert(stamp.node, []).push(event)
 }
@@ -278,4 +284,22 @@ pub fn Node.queue(self) -> List<Task> {
   @queued.keys().sorted_by(id => @tickets[id].placed).map(id => {
     Task { ticket: id, work: cook.task(@tickets[id], @name) else panic("it's queued for a task") }
   })
+}
+
+// The dishes that a server can take to their guests, starting with the oldest order.
+pub fn Node.ready_to_serve(self) -> List<TicketId> {
+  // It has each ready dish once, and nothing else.
+  claim every id, ticket in @tickets {
+    if ticket.status() == :ready { result.has(id) }
+  }
+
+  claim every id in result {
+    @tickets.get(id) is some(ticket) and ticket.status() == :ready
+  }
+
+  claim every later, b in result {
+    every a in result[..later] { a != b and @tickets[a].placed <= @tickets[b].placed }
+  }
+
+  @ready.keys().sorted_by(id => @tickets[id].placed)
 }

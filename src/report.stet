@@ -1,5 +1,6 @@
 // Puts what nodes know into words.
 import unicode
+import ./cook
 import ./device { Device }
 import ./fate { Fate }
 import ./plate { Plate }
@@ -46,6 +47,8 @@ fn section(group: [read Node]) -> Text {
   tickets = group[0].tickets
   remakes = oldest_first(tickets).filter(id => tickets[id].status() == :remake)
   out.add(listing("Remakes required", remakes.map(id => remake_row(id, tickets[id]))))
+  ready = group[0].ready_to_serve()
+  out.add(listing("Ready to serve", ready.map(id => ready_row(id, tickets[id]))))
 
   totals = tally.of_tickets(tickets)
   statuses = Status.all.map(status => "{status.name} {totals.statuses.get(status) else 0}")
@@ -87,6 +90,10 @@ fn remake_row(id: TicketId, ticket: Ticket) -> List<Text> {
   last = verdict.blames(ticket).filter_map(cause => cause).max()
     else panic("a plate is only wasted by an amendment")
   [id, ticket.dish, "at {ticket.station}, since {amendment_text(ticket.amendments[last])}"]
+}
+
+fn ready_row(id: TicketId, ticket: Ticket) -> List<Text> {
+  [id, ticket.dish, "at {cook.responsible(ticket)}"]
 }
 
 fn by_dish(counts: Map<Text, Int>) -> Text {
