@@ -55,10 +55,10 @@ fn Chaos.move(edit self) {
   id = @pick("ann-1 ann-1 ann-1 bo-1 bo-1 ann-2")
   match @rng.below(100) {
     0..=1 => @order(server)
-    2 => @act(server, :amend(id, :cancel))
+    2 => @act(server, :cancel(id))
     3..=14 => {
       text = @pick("patty=a patty=b toppings=a toppings=b toppings=c patty=b,toppings=a")
-      @act(server, :amend(id, :change(choices(text.replace(",", " ")))))
+      @act(server, :change(id, choices(text.replace(",", " "))))
     }
     15..=54 => for work in [Work.bin, :finish, :start] { @act(station, :work(id, work)) }
     55..=79 => @kitchen.undergo(:wait(2))

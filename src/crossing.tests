@@ -62,10 +62,10 @@ fn Crew.move(edit self) -> Size {
   server = @rng.below(2)
   station = 2 + @rng.below(3)
   match @rng.below(100) {
-    0..=1 => @members[server].attempt(:amend("ann-1", :cancel), now)
+    0..=1 => @members[server].attempt(:cancel("ann-1"), now)
     2..=21 => {
       request = choices(changes[@rng.below(changes.size)])
-      @members[server].attempt(:amend("ann-1", :change(request)), now)
+      @members[server].attempt(:change("ann-1", request), now)
     }
     22..=36 => @tell(@rng.below(5), server)
     37..=61 => {

@@ -19,7 +19,7 @@ test "news passes through a third device, causes first, and a repeat changes not
   _ = bo.act(burger(), 1)
   _ = zoe.act(burger(), 2)
   pass(edit zoe, edit bo)
-  _ = bo.act(:amend("zoe-1", :cancel), 3)
+  _ = bo.act(:cancel("zoe-1"), 3)
   message = answer(edit bo, grill) else panic("the grill has nothing yet")
   for _ in 0..2 { expect grill.receive(message) is none }
   expect grill.disk == bo.disk
@@ -51,7 +51,7 @@ test "an order that's cut off by a crash isn't confirmed, and is there once or n
 test "a screen that crashes partway through saving news asks for the rest" {
   kept = each(0..=3)
   var ann = Device("ann", :server), grill = Device("grill", :station)
-  for action in [burger(), :amend("ann-1", :cancel), burger()] { _ = ann.act(action, 1) }
+  for action in [burger(), :cancel("ann-1"), burger()] { _ = ann.act(action, 1) }
   grill.crash_while_saving(kept)
   pass(edit ann, edit grill)
   expect grill.node is none and grill.disk.size == kept

@@ -27,7 +27,7 @@ fn Kitchen.confirm(edit self, name: Str, action: Action) {
 }
 
 fn Kitchen.change(edit self, name: Str, text: Str) {
-  @confirm(name, :amend("ann-1", :change(choices(text))))
+  @confirm(name, :change("ann-1", choices(text)))
 }
 
 fn Kitchen.copy_at(self, name: Str) -> Ticket {

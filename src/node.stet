@@ -5,12 +5,12 @@ import ./cook
 import ./event { Event, Fact, TicketId }
 import ./stamp { Stamp }
 import ./ticket { Amendment, Order, Request, Ticket, Work, has_same_order }
-import ./version
+import ./version { Choices }
 
 pub type Role = server | station
 
 // What a person asks of their handheld or screen.
-pub type Action = order(Order) | amend(TicketId, Request) | work(TicketId, Work)
+pub type Action = order(Order) | change(TicketId, Choices) | cancel(TicketId) | work(TicketId, Work)
 
 pub type Refusal =
   | only_for(Role)
@@ -65,13 +65,13 @@ pub fn Node.propose(self, action: Action, now: Int) -> Event {
     succeeds == (@role == :server) and if succeeds { result.fact == :ordered(order) }
   }
 
-  claim if action is :amend(id, request) {
-    succeeds == (@role == :server and @tickets.get(id) is some(ticket) and can_ask(ticket, request))
-      and if succeeds {
-        result.ticket == id
-          and result.fact
-            == :amended(request, @tickets[id].next_revision(Stamp { time: now, node: @name }))
-      }
+  claim if action is :change(id, choices) {
+    succeeds == (@can_amend(id) and has_steps(@tickets[id], choices))
+      and if succeeds { @is_amendment(result, id, :change(choices), now) }
+  }
+
+  claim if action is :cancel(id) {
+    succeeds == @can_amend(id) and if succeeds { @is_amendment(result, id, :cancel, now) }
   }
 
   // A station's work is refused only by the cooking rules, so it can always follow its queue.
@@ -96,11 +96,13 @@ pub fn Node.propose(self, action: Action, now: Int) -> Event {
       @allow_only(:server)
       ("{@name}-{@orders_taken + 1}", Fact.ordered(order))
     }
-    :amend(id, request) => {
-      @allow_only(:server)
-      ticket = @known(id)
-      check_request(ticket, request)
-      (id, Fact.amended(request, ticket.next_revision(Stamp { time: now, node: @name })))
+    :change(id, choices) => {
+      check_steps(@open_ticket(id), choices)
+      (id, @amendment(id, :change(choices), now))
+    }
+    :cancel(id) => {
+      _ = @open_ticket(id)
+      (id, @amendment(id, :cancel, now))
     }
     :work(id, work) => {
       @allow_only(:station)
@@ -121,20 +123,38 @@ fn Node.allow_only(self, role: Role) {
 
 fn Node.known(self, id: Str) -> read Ticket { @tickets.get(id) else fail Refusal.unknown_ticket }
 
-spec fn can_ask(ticket: Ticket, request: Request) -> Bool {
-  if ticket.is_cancelled { return false }
-  :change(choices) = request else return true
+// Returns a ticket that this node may still change or cancel.
+fn Node.open_ticket(self, id: Str) -> read Ticket {
+  @allow_only(:server)
+  ticket = @known(id)
+  if ticket.is_cancelled { fail Refusal.cancelled }
+  ticket
+}
+
+fn check_steps(ticket: Ticket, choices: Choices) {
+  for step, _ in choices {
+    if not ticket.latest.any(known => known.step == step) { fail Refusal.unknown_step(step) }
+  }
+}
+
+fn Node.amendment(self, id: Str, take request: Request, now: Int) -> Fact {
+  :amended(request, @tickets[id].next_revision(Stamp { time: now, node: @name }))
+}
+
+spec fn Node.can_amend(self, id: TicketId) -> Bool {
+  @role == :server and @tickets.get(id) is some(ticket) and not ticket.is_cancelled
+}
+
+spec fn has_steps(ticket: Ticket, choices: Choices) -> Bool {
   every step, _ in choices {
     any known in ticket.latest { known.step == step }
   }
 }
 
-fn check_request(ticket: Ticket, request: Request) {
-  if ticket.is_cancelled { fail Refusal.cancelled }
-  :change(choices) = request else return
-  for step, _ in choices {
-    if not ticket.latest.any(known => known.step == step) { fail Refusal.unknown_step(step) }
-  }
+spec fn Node.is_amendment(self, event: Event, id: TicketId, request: Request, now: Int) -> Bool {
+  event.ticket == id
+    and @tickets.get(id) is some(ticket)
+    and event.fact == :amended(request, ticket.next_revision(Stamp { time: now, node: @name }))
 }
 
 // Merges an event, which has to come after all those that its author had seen.

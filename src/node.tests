@@ -8,7 +8,7 @@ fn burger() -> Action {
   })
 }
 
-fn change(id: Str, text: Str) -> Action { :amend(id, :change(choices(text))) }
+fn change(id: Str, text: Str) -> Action { :change(id, choices(text)) }
 
 fn act(edit node: Node, action: Action, now: Int = 0) -> Event {
   event = node.propose(action, now)
@@ -28,7 +28,7 @@ test "a station's queue has its own tickets, oldest first, until they're ready o
   expect grill.queue().map(task => task.ticket) == ["ann-1", "bo-1", "ann-2"]
   expect oven.queue().is_empty()
   for work in [Work.start, :start, :finish] { _ = act(edit grill, :work("ann-1", work)) }
-  grill.merge(act(edit bo, :amend("bo-1", :cancel)))
+  grill.merge(act(edit bo, :cancel("bo-1")))
   expect grill.queue() == [Task { ticket: "ann-2", work: :start }]
 }
 
@@ -44,13 +44,13 @@ test "a server with a slow clock can still replace a change that they've seen" {
 test "actions that are refused" {
   var ann = Node("ann", :server), grill = Node("grill", :station)
   expect grill.propose(:work("ann-1", :start), 0) fails :unknown_ticket
-  expect ann.propose(:amend("ann-1", :cancel), 0) fails :unknown_ticket
+  expect ann.propose(:cancel("ann-1"), 0) fails :unknown_ticket
   grill.merge(act(edit ann, burger()))
   expect grill.propose(burger(), 0) fails :only_for(:server)
-  expect grill.propose(:amend("ann-1", :cancel), 0) fails :only_for(:server)
+  expect grill.propose(:cancel("ann-1"), 0) fails :only_for(:server)
   expect ann.propose(:work("ann-1", :start), 0) fails :only_for(:station)
   expect grill.propose(:work("ann-1", :finish), 0) fails :cooking(:no_plate)
   expect ann.propose(change("ann-1", "patty=rare bun=none"), 0) fails :unknown_step("bun")
-  _ = act(edit ann, :amend("ann-1", :cancel))
+  _ = act(edit ann, :cancel("ann-1"))
   expect ann.propose(change("ann-1", "patty=rare"), 0) fails :cancelled
 }

@@ -15,9 +15,9 @@ fn busy_kitchen() -> Kitchen {
   for work in whole_burger { _ = kitchen.act("grill", :work("ann-1", work)) }
   for id in ["ann-2", "ann-3"] { _ = kitchen.act("grill", :work(id, :start)) }
   for work in whole_burger { _ = kitchen.act("oven", :work("ann-2", work)) }
-  _ = kitchen.act("ann", :amend("ann-1", :change(choices("toppings=none"))))
-  _ = kitchen.act("ann", :amend("ann-3", :cancel))
-  _ = kitchen.act("ann", :amend("ann-4", :change(choices("patty=rare"))))
+  _ = kitchen.act("ann", :change("ann-1", choices("toppings=none")))
+  _ = kitchen.act("ann", :cancel("ann-3"))
+  _ = kitchen.act("ann", :change("ann-4", choices("patty=rare")))
   kitchen
 }
 

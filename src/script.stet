@@ -73,9 +73,9 @@ fn Script.action(self, words: [Str]) -> Action {
       :order(Order { dish, station, choices: parse_choices(words[4..]) })
     }
     ["order", ..] => fail invalid("expected order DISH at STATION STEP=CHOICE...")
-    ["change", id, _, ..] => :amend(id, :change(parse_choices(words[2..])))
+    ["change", id, _, ..] => :change(id, parse_choices(words[2..]))
     ["change", ..] => fail invalid("expected change TICKET STEP=CHOICE...")
-    ["cancel", id] => :amend(id, :cancel)
+    ["cancel", id] => :cancel(id)
     [verb, id] if Work.from_name(verb) is some(work) => :work(id, work)
     else => fail invalid("expected order or change, or cancel, start, finish or bin and a ticket")
   }
@@ -158,8 +158,8 @@ fn command_line(command: Command) -> Text {
 fn action_words(action: Action) -> Text {
   match action {
     :order(order) => "order {order.dish} at {order.station} {choices_text(order.choices)}"
-    :amend(id, :change(choices)) => "change {id} {choices_text(choices)}"
-    :amend(id, :cancel) => "cancel {id}"
+    :change(id, choices) => "change {id} {choices_text(choices)}"
+    :cancel(id) => "cancel {id}"
     :work(id, work) => "{work.name} {id}"
   }
 }

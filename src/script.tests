@@ -27,8 +27,8 @@ test "an order keeps its steps in the order they're written" {
 }
 
 test parse_line {
-  "ann: change bo-1 a=1 b=2" => :act("ann", :amend("bo-1", :change(choices("a=1 b=2"))))
-  "ann: cancel bo-1"         => :act("ann", :amend("bo-1", :cancel))
+  "ann: change bo-1 a=1 b=2" => :act("ann", :change("bo-1", choices("a=1 b=2")))
+  "ann: cancel bo-1"         => :act("ann", :cancel("bo-1"))
   "oven: bin bo-1"           => :act("oven", :work("bo-1", :bin))
   "wait 3"                   => :incident(:wait(3))
   "sync"                     => :incident(:sync)

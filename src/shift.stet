@@ -137,9 +137,9 @@ fn Shift.serve(edit self, name: Str) {
   } else if @happens(:change) and @pick_recent(name) is some(id) {
     latest = (@node(name) else panic("it has just picked a ticket")).tickets[id].latest
     step = latest[@rng.below(latest.size)].step
-    _ = @act(name, :amend(id, :change(Map.of_pairs([(step, @pick_choice(step))]))))
+    _ = @act(name, :change(id, Map.of_pairs([(step, @pick_choice(step))])))
   } else if @happens(:cancel) and @pick_recent(name) is some(id) {
-    _ = @act(name, :amend(id, :cancel))
+    _ = @act(name, :cancel(id))
   }
 }
 
