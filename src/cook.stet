@@ -5,6 +5,7 @@ import ./ticket { Ticket, Work }
 pub table Refusal | message: Str {
   cancelled       | "the ticket is cancelled"
   already_ready   | "the dish is already ready"
+  already_served  | "the dish is already served"
   spoiled         | "this station's plate is spoiled, so bin it first"
   no_plate        | "this station has no plate of that dish"
   no_step_left    | "every step has started, so finish the dish"
@@ -14,19 +15,24 @@ pub table Refusal | message: Str {
 
 // Any station may take on a dish that isn't ready, since the one that has it may be down for good.
 pub fn refusal(ticket: Ticket, station: Str, work: Work) -> Refusal? {
-  // Nobody cooks on for a guest who has cancelled or whose dish is ready, or bins good food.
-  claim if result is none and work is not :bin { ticket.status() is not :ready | :cancelled }
+  // Nobody cooks on for a guest who has cancelled or whose dish is done, or bins good food.
+  claim if result is none and work is not :bin {
+    ticket.status() is not :ready | :served | :cancelled
+  }
+
   claim if result is none and ticket.plate_at(station) is some(at) {
     (work == :bin) == not ticket.can_use(ticket.plates[at])
   }
 
   // Any station may take on an open dish, and carry on with a good plate, even if it's a spare. It
   // finishes one only after the last step.
-  claim if ticket.status() is not :ready | :cancelled and ticket.plate_at(station) is none {
+  claim if ticket.status() is not :ready | :served | :cancelled
+      and ticket.plate_at(station) is none {
     (result is none) == (work == :start)
   }
 
-  claim if ticket.status() is not :ready | :cancelled and ticket.plate_at(station) is some(at) {
+  claim if ticket.status() is not :ready | :served | :cancelled
+      and ticket.plate_at(station) is some(at) {
     if ticket.can_use(ticket.plates[at]) and work is not :bin {
       (result is none)
         == ((work == :finish) == (ticket.plates[at].steps.size == ticket.latest.size))
@@ -34,8 +40,12 @@ pub fn refusal(ticket: Ticket, station: Str, work: Work) -> Refusal? {
   }
 
   if work is not :bin {
-    if ticket.is_cancelled { return :cancelled }
-    if ticket.status() == :ready { return :already_ready }
+    match ticket.status() {
+      :cancelled => return :cancelled
+      :served => return :already_served
+      :ready => return :already_ready
+      :waiting | :cooking | :remake => {}
+    }
   }
 
   at = ticket.plate_at(station) else return if work is :start { none } else { :no_plate }
@@ -54,7 +64,7 @@ pub fn refusal(ticket: Ticket, station: Str, work: Work) -> Refusal? {
 
 // The station whose plate is meant for the guest, or else the one that the order was sent to.
 pub fn responsible(ticket: Ticket) -> Text {
-  claim if ticket.status() is :cooking | :ready {
+  claim if ticket.status() is :cooking | :ready | :served {
     any plate in ticket.plates { plate.station == result and ticket.can_use(plate) }
   } else {
     result == ticket.station
@@ -67,21 +77,33 @@ pub fn responsible(ticket: Ticket) -> Text {
 pub fn task(ticket: Ticket, station: Str) -> Work? {
   // No order is forgotten, only one station is asked to cook it, and a cook can do as they're
   // asked.
-  claim if ticket.status() is not :ready | :cancelled and station == responsible(ticket) {
+  claim if ticket.status() is not :ready | :served | :cancelled and station == responsible(ticket) {
     result is not none
   }
 
   claim if result is some(:start | :finish) { station == responsible(ticket) }
   claim if result is some(work) { refusal(ticket, station, work) is none }
 
-  // A cook is told to bin every plate that can't be used, even if the dish is no longer theirs.
-  claim (result == :bin) == any plate in ticket.plates {
-    plate.station == station and plate.binned is none and not ticket.can_use(plate)
+  // A cook is told to bin every plate on their counter that can't be used, even if the dish is no
+  // longer theirs.
+  claim (result == :bin)
+    == any plate in ticket.plates { plate.is_at(station) and not ticket.can_use(plate) }
+
+  // No task is for a plate that has been served. With no other, a cook can only begin a new one.
+  claim if result is some(work) {
+    if ticket.plate_at(station) is some(at) {
+      ticket.plates[at].served is none
+    } else {
+      work == :start
+    }
   }
 
   own = ticket.plate_at(station)
   if own is some(at) and not ticket.can_use(ticket.plates[at]) { return :bin }
-  if ticket.status() is :ready | :cancelled or station != responsible(ticket) { return none }
+  if ticket.status() is :ready | :served | :cancelled or station != responsible(ticket) {
+    return none
+  }
+
   if own is some(at) and ticket.plates[at].steps.size == ticket.latest.size { return :finish }
   :start
 }

@@ -1,4 +1,4 @@
-import ./helpers { burger, cancel, change, cook, whole_burger }
+import ./helpers { burger, cancel, change, cook, serve, whole_burger }
 
 fn tasks(ticket: Ticket) -> (Work?, Work?) { (task(ticket, "grill"), task(ticket, "oven")) }
 
@@ -45,4 +45,15 @@ test "what a cook may start, finish and bin" {
   expect refusals(ticket, "grill") == [:spoiled, :spoiled, none]
   cancel(edit ticket, 5)
   expect refusals(ticket, "grill") == [:cancelled, :cancelled, none]
+}
+
+test "a served plate has left its station, so a remake needs no bin" {
+  var ticket = burger()
+  cook(edit ticket, 1, "grill", whole_burger)
+  serve(edit ticket, 4, "bo", 0)
+  expect tasks(ticket) == (none, none)
+  expect refusals(ticket, "grill") == [:already_served, :already_served, :no_plate]
+  change(edit ticket, 5, "patty=rare")
+  expect tasks(ticket) == (:start, none)
+  expect refusals(ticket, "grill") == [none, :no_plate, :no_plate]
 }

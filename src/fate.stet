@@ -5,10 +5,11 @@ import ./ticket { Ticket, is_right }
 
 pub type Fate = fills_order | cooking | spare | wasted
 
-// Lower is better: the plate that was finished first, or else the one that's furthest along. This
-// reads only the plate, so every node ranks it alike.
-fn rank(plate: Plate) -> (Bool, Int, Stamp) {
-  (not plate.is_finished(), -plate.steps.size, plate.finished else plate.begun)
+// Lower is better: the plate that was served first, or else finished first, or else the one that's
+// furthest along. This reads only the plate, so every node ranks it alike.
+fn rank(plate: Plate) -> (Bool, Bool, Int, Stamp) {
+  since = plate.served else plate.finished else plate.begun
+  (not plate.is_served(), not plate.is_finished(), -plate.steps.size, since)
 }
 
 // Returns the position of the plate that's meant for the guest, if any can be used.
@@ -19,7 +20,8 @@ pub fn lead(ticket: Ticket) -> Size? {
   }
 
   claim if result is some(at) {
-    ticket.plates[at].is_finished() == (ticket.status() == :ready)
+    ticket.plates[at].is_finished() == (ticket.status() is :ready | :served)
+      and ticket.plates[at].is_served() == (ticket.status() == :served)
   }
 
   at = try ticket.plates.find_min_by(plate => (not ticket.can_use(plate), rank(plate)))
@@ -31,7 +33,7 @@ pub fn of_plates(ticket: Ticket) -> List<Fate> {
   claim result.size == ticket.plates.size
 
   // However many stations made the dish right, exactly one fills the order, and the rest are spare.
-  claim (ticket.status() == :ready) == result.has(:fills_order)
+  claim (ticket.status() is :ready | :served) == result.has(:fills_order)
   claim every one, fate in result {
     every other in 0..one { not (fate == :fills_order and result[other] == :fills_order) }
   }
@@ -47,12 +49,10 @@ pub fn of_plates(ticket: Ticket) -> List<Fate> {
 
   claim every at, plate in ticket.plates { (result[at] == :wasted) == not ticket.can_use(plate) }
 
-  // The one that fills the order is the one that was finished first.
+  // The one that fills the order is the one that was served first, or else finished first.
   claim every at, plate in ticket.plates {
     every other in ticket.plates {
-      if result[at] == :fills_order and is_right(ticket, other) {
-        plate.finished is some(ours) and other.finished is some(theirs) and ours <= theirs
-      }
+      if result[at] == :fills_order and is_right(ticket, other) { goes_first(plate, other) }
     }
   }
 
@@ -64,4 +64,10 @@ fn fate_of(ticket: Ticket, plate: Plate, is_lead: Bool) -> Fate {
   if not ticket.can_use(plate) { return :wasted }
   if not is_lead { return :spare }
   if plate.is_finished() { :fills_order } else { :cooking }
+}
+
+spec fn goes_first(plate: Plate, other: Plate) -> Bool {
+  if other.served is some(theirs) { return plate.served is some(ours) and ours <= theirs }
+  plate.served is not none
+    or (plate.finished is some(ours) and other.finished is some(theirs) and ours <= theirs)
 }

@@ -1,4 +1,4 @@
-import ./helpers { burger, cancel, change, cook, whole_burger }
+import ./helpers { burger, cancel, change, cook, serve, whole_burger }
 
 test "the first to finish fills the order, whoever began first and whoever is heard first" {
   var ticket = burger()
@@ -34,4 +34,16 @@ test "a dish made to old instructions is waste and not a spare, though it was fi
   expect of_plates(ticket) == [:wasted, :fills_order]
   cancel(edit ticket, 8)
   expect of_plates(ticket) == [:wasted, :wasted]
+}
+
+test "the first plate to be served fills the order, even if another was finished first" {
+  var ticket = burger()
+  cook(edit ticket, 1, "grill", whole_burger)
+  cook(edit ticket, 2, "oven", whole_burger)
+  serve(edit ticket, 7, "ann", 1)
+  expect of_plates(ticket) == [:spare, :fills_order]
+  serve(edit ticket, 8, "bo", 0)
+  expect of_plates(ticket) == [:spare, :fills_order]
+  serve(edit ticket, 6, "cy", 0)
+  expect of_plates(ticket) == [:fills_order, :spare]
 }

@@ -42,4 +42,9 @@ pub fn cook(edit ticket: Ticket, time: Int, station: Str, works: [Work]) {
   }
 }
 
+// Serves the plate at this position.
+pub fn serve(edit ticket: Ticket, time: Int, server: Str, plate: Size) {
+  ticket.serve(ticket.plates[plate].begun, Stamp { time, node: server })
+}
+
 pub const whole_burger: [Work; 3] = [:start, :start, :finish]

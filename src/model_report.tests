@@ -33,7 +33,8 @@ fn section(names: [Text], tickets: [ModelTicket]) -> List<Text> {
   lines.append(listing("Ready to serve", tickets.filter_map(ready)))
   statuses = tickets.map(ticket => ticket.status())
   verdicts = tickets.flat_map(ticket => ticket.outcomes().map(outcome => Text(outcome.verdict)))
-  lines.push("Tickets: {counts(["waiting", "cooking", "ready", "remake", "cancelled"], statuses)}")
+  kinds: List<Text> = ["waiting", "cooking", "ready", "served", "remake", "cancelled"]
+  lines.push("Tickets: {counts(kinds, statuses)}")
   lines.push("Changes: {counts(["update", "remake", "waste"], verdicts)}")
   lines.push("Spare dishes: {dishes(tickets, "spare")}")
   lines.push("Wasted dishes: {dishes(tickets, "wasted")}")

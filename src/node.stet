@@ -279,7 +279,7 @@ pub data Task { ticket: TicketId, work: Work }
 pub fn Node.queue(self) -> List<Task> {
   // No order is forgotten: an open one is in the queue of the station that's responsible for it.
   claim every id, ticket in @tickets {
-    if ticket.status() is not :ready | :cancelled and cook.responsible(ticket) == @name {
+    if ticket.status() is not :ready | :served | :cancelled and cook.responsible(ticket) == @name {
       result.any(task => task.ticket == id)
     }
   }

@@ -8,8 +8,10 @@ pub type Plate {
   pub readonly steps: List<Version>,  // For each step that has started, the version the cook saw.
   pub readonly finished: Stamp? = none,
   pub readonly binned: Version? = none,  // The version that the cook threw it away for.
+  pub readonly served: Stamp? = none,    // The first time that a server took it to the guest.
 }
   claim every at, saw in @steps { at < saw.size }
+  claim if @served is not none { @finished is not none and @binned is none }
 
 // A plate begins with its first step.
 pub fn Plate.new(saw: Version, stamp: Stamp) -> Plate {
@@ -24,9 +26,30 @@ pub fn Plate.start_step(edit self, saw: Version) {
 
 pub fn Plate.finish(edit self, stamp: Stamp) { @finished = stamp }
 
-pub fn Plate.bin(edit self, saw: Version) { @binned = saw }
+pub fn Plate.bin(edit self, saw: Version) {
+  require not @is_served()
+
+  @binned = saw
+}
+
+// A cook can only have binned it without hearing of the serving, and that counts for nothing.
+pub fn Plate.serve(edit self, stamp: Stamp) {
+  require @is_finished()
+
+  if @served is not some(first) or stamp < first { @served = stamp }
+  @binned = none
+}
 
 pub fn Plate.is_finished(self) -> Bool { @finished is not none }
+
+pub fn Plate.is_served(self) -> Bool { @served is not none }
+
+// Whether it's on this station's counter.
+pub fn Plate.is_at(self, station: Str) -> Bool {
+  claim result == (@station == station and @binned is none and @served is none)
+
+  @station == station and @binned is none and not @is_served()
+}
 
 // What the cook did at a step that has started.
 pub fn Plate.made(self, step: Size) -> Str { @steps[step][step].choice }

@@ -1,5 +1,5 @@
-// One node's copy of a ticket: what was ordered, how that has changed, and what has been cooked.
-// The result doesn't depend on the order in which different nodes' news is merged into it.
+// One node's copy of a ticket: what was ordered, how that has changed, and what has been cooked and
+// served. The result doesn't depend on the order in which different nodes' news is merged into it.
 import ./plate { Plate }
 import ./revision { Revision, original }
 import ./stamp { Stamp }
@@ -53,10 +53,10 @@ pub type Ticket {
     every earlier in 0..later { @plates[earlier].begun < b.begun }
   }
 
-  // A station has one plate of a dish at a time, until it bins it.
+  // A station has one plate of a dish at a time, until that's binned or served.
   claim every one, a in @plates {
     every other, b in @plates {
-      if a.station == b.station and a.binned is none and b.binned is none { one == other }
+      if a.is_at(b.station) and b.is_at(a.station) { one == other }
     }
   }
   claim every plate in @plates {
@@ -146,11 +146,9 @@ pub fn Ticket.amend(edit self, take amendment: Amendment) {
 // Returns the position of the plate that's on a station's counter.
 pub fn Ticket.plate_at(self, station: Str) -> Size? {
   claim if result is some(at) { at < @plates.size }
-  claim every at, plate in @plates {
-    (result == at) == (plate.station == station and plate.binned is none)
-  }
+  claim every at, plate in @plates { (result == at) == plate.is_at(station) }
 
-  @plates.find_where(plate => plate.station == station and plate.binned is none)
+  @plates.find_where(plate => plate.is_at(station))
 }
 
 // Merges what the cook at `stamp.node` did while looking at the version `saw`. One station's work
@@ -165,16 +163,21 @@ pub fn Ticket.record(edit self, work: Work, saw: Version, stamp: Stamp) {
     @plate_at(stamp.node) is some(own) and @plates[own].steps.last() == saw
   }
 
-  // It begins a plate or moves on the one on the station's counter, and touches no other.
+  // It begins a plate or moves on the one on the station's counter, and touches no other. A bin
+  // that finds the counter empty does nothing.
   claim if (old self).plate_at(stamp.node) is some(own) {
     @plates.size == old @plates.size
       and is_moved_on(old @plates[own], @plates[own], work, saw, stamp)
       and every other, was in old @plates { other == own or identical(@plates[other], was) }
-  } else {
+  } else if work == :start {
     is_permutation(@plates, old @plates + [Plate(saw, stamp)])
+  } else {
+    identical(@plates, old @plates)
   }
 
   at = @plate_at(stamp.node) else {
+    // The cook binned a plate before they heard that it had been served.
+    if work is :bin and @was_served_from(stamp.node) { return }
     if work is not :start { panic("a station only finishes or bins a plate that it has") }
     @plates.insert(@plates.partition_point(other => other.begun < stamp), Plate(saw, stamp))
     return
@@ -188,7 +191,25 @@ pub fn Ticket.record(edit self, work: Work, saw: Version, stamp: Stamp) {
   }
 }
 
-// Whether a plate can still go to the guest, once any remaining steps are done.
+pub fn Ticket.was_served_from(self, station: Str) -> Bool {
+  @plates.any(plate => plate.station == station and plate.is_served())
+}
+
+// Merges a serving of the plate that was begun at `begun`.
+pub fn Ticket.serve(edit self, begun: Stamp, stamp: Stamp) {
+  require @plates.any(plate => plate.begun == begun and plate.is_finished())
+
+  // Only that plate changes.
+  claim identical(self, Ticket { ..old self, plates: @plates }) and @plates.size == old @plates.size
+  claim every at, was in old @plates {
+    if was.begun == begun { is_taken_out(was, @plates[at], stamp) } else { @plates[at] == was }
+  }
+
+  at = @plates.find_where(plate => plate.begun == begun) else panic("it's required above")
+  @plates[at].serve(stamp)
+}
+
+// Whether a plate is good for the guest, or will be once any remaining steps are done.
 pub fn Ticket.can_use(self, plate: Plate) -> Bool {
   claim result
     == (not @is_cancelled
@@ -200,15 +221,19 @@ pub fn Ticket.can_use(self, plate: Plate) -> Bool {
 }
 
 // `remake` means that food was started, and none of it can be used.
-pub type Status = waiting | cooking | ready | remake | cancelled
+pub type Status = waiting | cooking | ready | served | remake | cancelled
 
 pub fn Ticket.status(self) -> Status {
-  claim (result == :ready) == any plate in @plates { is_right(self, plate) }
+  claim (result is :ready | :served) == any plate in @plates { is_right(self, plate) }
+  claim (result == :served)
+    == any plate in @plates { is_right(self, plate) and plate.served is not none }
+
   claim (result == :cancelled) == @is_cancelled
   claim (result == :waiting) == (not @is_cancelled and @plates.is_empty())
-  claim (result is :cooking | :ready) == any plate in @plates { @can_use(plate) }
+  claim (result is :cooking | :ready | :served) == any plate in @plates { @can_use(plate) }
 
   if @is_cancelled { return :cancelled }
+  if @plates.any(plate => plate.is_served() and @can_use(plate)) { return :served }
   if @plates.any(plate => @can_use(plate) and plate.is_finished()) { return :ready }
   if @plates.any(plate => @can_use(plate)) { return :cooking }
   if @plates.is_empty() { :waiting } else { :remake }
@@ -241,7 +266,18 @@ pub spec fn has_same_order(one: Ticket, other: Ticket) -> Bool {
 pub spec fn is_moved_on(was: Plate, now: Plate, work: Work, saw: Version, stamp: Stamp) -> Bool {
   now.station == was.station
     and now.begun == was.begun
+    and now.served == was.served
     and now.steps == (if work == :start { was.steps + [saw] } else { was.steps })
     and (if work == :finish { now.finished == stamp } else { now.finished == was.finished })
     and (if work == :bin { now.binned == saw } else { now.binned == was.binned })
+}
+
+// A served plate is out of any bin, and counts under its earliest serving.
+pub spec fn is_taken_out(was: Plate, now: Plate, stamp: Stamp) -> Bool {
+  now.station == was.station
+    and now.begun == was.begun
+    and now.steps == was.steps
+    and now.finished == was.finished
+    and now.binned is none
+    and now.served == (if was.served is some(first) and first < stamp { first } else { stamp })
 }

@@ -1,4 +1,4 @@
-import ./helpers { burger, cancel, change, cook, whole_burger }
+import ./helpers { burger, cancel, change, cook, serve, whole_burger }
 
 test "a dish waits, cooks, and is ready once it's finished" {
   var ticket = burger()
@@ -49,4 +49,25 @@ test "a cancellation beats a later change and a finished dish" {
   change(edit ticket, 2, "patty=rare")
   cook(edit ticket, 3, "grill", whole_burger)
   expect ticket.status() == :cancelled
+}
+
+test "a bin that crossed a serving counts for nothing, whichever is heard first" {
+  var ticket = burger()
+  cook(edit ticket, 1, "grill", whole_burger)
+  change(edit ticket, 4, "patty=rare")
+  var other = copy ticket
+  cook(edit ticket, 5, "grill", [:bin, :start])
+  serve(edit ticket, 7, "bo", 0)
+  serve(edit other, 7, "bo", 0)
+  cook(edit other, 5, "grill", [:bin, :start])
+  expect ticket == other and ticket.status() == :cooking
+  change(edit ticket, 8, "patty=medium")
+  expect ticket.status() == :served
+}
+
+test "a plate that's served twice counts under the earlier server" {
+  var ticket = burger()
+  cook(edit ticket, 1, "grill", whole_burger)
+  for (time, server) in [(5, "cy"), (5, "bo"), (6, "ann")] { serve(edit ticket, time, server, 0) }
+  expect ticket.plates.map(plate => plate.served?.node) == ["bo"]
 }
