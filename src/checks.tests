@@ -80,3 +80,12 @@ pub fn check_start_line(device: Device, event: Event) {
   expect report.event_text(node, event)
     == "started {ticket.id}: {ticket.steps[step]}={ticket.wanted[step]}"
 }
+
+// The device has just served the plate that filled the order, of a dish that was ready.
+pub fn check_serving(device: Device, event: Event) {
+  node = device.node else panic("a device that confirms is running")
+  ticket = model.replay(device.disk.filter(other => other != event), event.ticket)
+  plate = ticket.plates[ticket.chosen() else panic("a ready dish has a plate")]
+  expect ticket.status() == "ready" and event.fact == :served(plate.begun)
+  expect report.event_text(node, event) == "served {ticket.id} from {plate.station}"
+}

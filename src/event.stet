@@ -8,7 +8,11 @@ import ./version { Version }
 // disconnected handhelds never pick the same one.
 pub type TicketId = Text
 
-pub type Fact = ordered(Order) | amended(Request, Revision) | worked(Work, saw: Version)
+pub type Fact =
+  | ordered(Order)
+  | amended(Request, Revision)
+  | worked(Work, saw: Version)
+  | served(plate: Stamp)  // A plate is named by when and where it was begun.
 
 pub data Event {
   stamp: Stamp,

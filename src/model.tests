@@ -12,8 +12,11 @@ pub data ModelPlate {
   made: List<Text> = [],
   finished: Stamp? = none,
   is_binned: Bool = false,
-  seen: List<Version> = [],  // What the cook saw each time that they did something.
+  servings: List<Stamp> = [],  // The earliest is first.
+  seen: List<Version> = [],    // What the cook saw each time that they did something.
 }
+
+pub fn ModelPlate.is_on_counter(self) -> Bool { not @is_binned and @servings.is_empty() }
 
 // A change or a cancellation, and what the guest wanted after it.
 pub data ModelChange { stamp: Stamp, revision: Revision, request: Request, wanted: List<Text> }
@@ -42,9 +45,11 @@ pub fn replay(events: [Event], id: Str) -> ModelTicket {
         changes.push(ModelChange { stamp, revision, request, wanted: [] })
       :worked(work, saw) => {
         station = stamp.node
-        if not plates.any(plate => plate.station == station and not plate.is_binned) {
-          plates.push(ModelPlate { station, begun: stamp })
-        }
+        is_under_way = plates.any(plate => {
+          plate.station == station and not plate.is_binned and plate.finished is none
+        })
+
+        if work is :start and not is_under_way { plates.push(ModelPlate { station, begun: stamp }) }
 
         edit plate = plates.last_where(other => other.station == station) else panic("it has one")
         plate.seen.push(saw)
@@ -54,7 +59,15 @@ pub fn replay(events: [Event], id: Str) -> ModelTicket {
           :bin => plate.is_binned = true
         }
       }
+      :served(begun) => {
+        edit plate = plates.first_where(other => other.begun == begun) else panic("it was cooked")
+        plate.servings.push(stamp)
+      }
     }
+  }
+
+  for edit plate in plates {
+    if not plate.servings.is_empty() { plate.is_binned = false }
   }
 
   // crossing.tests checks that revisions are in the order that the handhelds' clocks call for.
@@ -91,9 +104,14 @@ pub fn ModelTicket.is_good(self, plate: ModelPlate) -> Bool {
   not @is_cancelled and not plate.is_binned and plate.made == @wanted.first_items(plate.made.size)
 }
 
-// The good plate that was finished first, or else the oldest of those with the most steps.
+// The good plate that was served first, or else finished first, or else the oldest of those with
+// the most steps.
 pub fn ModelTicket.chosen(self) -> Size? {
   good = List.filled_by(@plates.size, at => at).filter(at => @is_good(@plates[at]))
+  if good.flat_map(at => @plates[at].servings).min() is some(first) {
+    return @plates.find_where(plate => plate.servings.has(first))
+  }
+
   if good.filter_map(at => @plates[at].finished).min() is some(first) {
     return @plates.find_where(plate => plate.finished == first)
   }
@@ -105,18 +123,19 @@ pub fn ModelTicket.chosen(self) -> Size? {
 pub fn ModelTicket.status(self) -> Text {
   if @is_cancelled { return "cancelled" }
   at = @chosen() else return if @plates.is_empty() { "waiting" } else { "remake" }
+  if not @plates[at].servings.is_empty() { return "served" }
   if @plates[at].finished is none { "cooking" } else { "ready" }
 }
 
 pub fn ModelTicket.fate(self, at: Size) -> Text {
   if not @is_good(@plates[at]) { return "wasted" }
   if @chosen() != at { return "spare" }
-  if @status() == "ready" { "fills_order" } else { "cooking" }
+  if @status() == "cooking" { "cooking" } else { "fills_order" }
 }
 
 pub fn ModelTicket.task(self, station: Str) -> Text? {
   if @plates.any(
-    plate => plate.station == station and not plate.is_binned and not @is_good(plate)
+    plate => plate.station == station and plate.is_on_counter() and not @is_good(plate)
   ) {
     return "bin"
   }

@@ -50,7 +50,7 @@ fn listing(title: Str, take rows: List<Text>) -> List<Text> {
 fn task(ticket: ModelTicket, station: Str) -> Text? {
   var what = try ticket.task(station)
   if what == "start" {
-    own = ticket.plates.first_where(plate => plate.station == station and not plate.is_binned)
+    own = ticket.plates.first_where(plate => plate.station == station and plate.is_on_counter())
     next = own?.made.size else 0
     what.add(" {ticket.steps[next]}={ticket.wanted[next]}")
   } else if ticket.status() == "remake" and station == ticket.station {
@@ -124,6 +124,7 @@ fn progress(ticket: ModelTicket, plate: ModelPlate) -> List<Text> {
   })
 
   if plate.finished is not none { lines.push("finished") }
+  if plate.servings.first() is some(serving) { lines.push("served by {serving.node}") }
   if plate.is_binned { lines.push("binned") }
   lines
 }

@@ -3,14 +3,20 @@
 // saved.
 import ./cook
 import ./event { Event, Fact, TicketId }
+import ./fate
 import ./stamp { Stamp }
-import ./ticket { Amendment, Order, Request, Ticket, Work, has_same_order }
+import ./ticket { Amendment, Order, Request, Ticket, Work, has_same_order, is_right }
 import ./version { Choices }
 
 pub type Role = server | station
 
 // What a person asks of their handheld or screen.
-pub type Action = order(Order) | change(TicketId, Choices) | cancel(TicketId) | work(TicketId, Work)
+pub type Action =
+  | order(Order)
+  | change(TicketId, Choices)
+  | cancel(TicketId)
+  | serve(TicketId)
+  | work(TicketId, Work)
 
 pub type Refusal =
   | only_for(Role)
@@ -18,6 +24,8 @@ pub type Refusal =
   | unknown_step(Text)
   | cooking(cook.Refusal)
   | cancelled
+  | already_served
+  | not_ready
 
 pub type Node {
   pub readonly name: Text,
@@ -74,6 +82,15 @@ pub fn Node.propose(self, action: Action, now: Int) -> Event {
     succeeds == @can_amend(id) and if succeeds { @is_amendment(result, id, :cancel, now) }
   }
 
+  // Only a ready dish is served, and the guest gets the plate that fills the order, which is right.
+  claim if action is :serve(id) {
+    succeeds
+        == (@role == :server and @tickets.get(id) is some(ticket) and ticket.status() == :ready)
+      and if succeeds {
+        result.ticket == id and result.fact is :served(begun) and fills_order(@tickets[id], begun)
+      }
+  }
+
   // A station's work is refused only by the cooking rules, so it can always follow its queue.
   claim if action is :work(id, work) {
     succeeds
@@ -104,6 +121,12 @@ pub fn Node.propose(self, action: Action, now: Int) -> Event {
       _ = @open_ticket(id)
       (id, @amendment(id, :cancel, now))
     }
+    :serve(id) => {
+      ticket = @open_ticket(id)
+      if ticket.status() != :ready { fail Refusal.not_ready }
+      at = fate.lead(ticket) else panic("a ready dish has a plate")
+      (id, Fact.served(ticket.plates[at].begun))
+    }
     :work(id, work) => {
       @allow_only(:station)
       ticket = @known(id)
@@ -123,11 +146,12 @@ fn Node.allow_only(self, role: Role) {
 
 fn Node.known(self, id: Str) -> read Ticket { @tickets.get(id) else fail Refusal.unknown_ticket }
 
-// Returns a ticket that this node may still change or cancel.
+// Returns a ticket that this node may still change, cancel or serve.
 fn Node.open_ticket(self, id: Str) -> read Ticket {
   @allow_only(:server)
   ticket = @known(id)
   if ticket.is_cancelled { fail Refusal.cancelled }
+  if ticket.status() == :served { fail Refusal.already_served }
   ticket
 }
 
@@ -142,7 +166,9 @@ fn Node.amendment(self, id: Str, take request: Request, now: Int) -> Fact {
 }
 
 spec fn Node.can_amend(self, id: TicketId) -> Bool {
-  @role == :server and @tickets.get(id) is some(ticket) and not ticket.is_cancelled
+  @role == :server
+    and @tickets.get(id) is some(ticket)
+    and ticket.status() is not :served | :cancelled
 }
 
 spec fn has_steps(ticket: Ticket, choices: Choices) -> Bool {
@@ -155,6 +181,12 @@ spec fn Node.is_amendment(self, event: Event, id: TicketId, request: Request, no
   event.ticket == id
     and @tickets.get(id) is some(ticket)
     and event.fact == :amended(request, ticket.next_revision(Stamp { time: now, node: @name }))
+}
+
+spec fn fills_order(ticket: Ticket, begun: Stamp) -> Bool {
+  any at, plate in ticket.plates {
+    plate.begun == begun and fate.lead(ticket) == at and is_right(ticket, plate)
+  }
 }
 
 // Merges an event, which has to come after all those that its author had seen.
@@ -185,6 +217,7 @@ pub fn Node.merge(edit self, take event: Event) {
     :amended(request, revision) => @tickets[id].amend(Amendment { stamp, revision, request })
     // allow(slow-guard): it only looks through one ticket's plates, for a repeat.
     :worked(work, saw) => @tickets[id].record(work, saw, stamp)
+    :served(plate) => @tickets[id].serve(plate, stamp)
   }
 
   if cook.task(@tickets[id], @name) is none { _ = @queued.swap_remove(id) } else { @queued.add(id) }

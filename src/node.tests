@@ -54,3 +54,25 @@ test "actions that are refused" {
   _ = act(edit ann, :cancel("ann-1"))
   expect ann.propose(change("ann-1", "patty=rare"), 0) fails :cancelled
 }
+
+test "a dish is served only while it's ready, and is then closed" {
+  var ann = Node("ann", :server), grill = Node("grill", :station)
+  expect ann.propose(:serve("ann-1"), 0) fails :unknown_ticket
+  expect grill.propose(:serve("ann-1"), 0) fails :only_for(:server)
+  grill.merge(act(edit ann, burger()))
+  for work in [Work.start, :start, :finish] {
+    expect ann.propose(:serve("ann-1"), 0) fails :not_ready
+    ann.merge(act(edit grill, :work("ann-1", work)))
+  }
+
+  var cancelling = copy ann
+  _ = act(edit cancelling, :cancel("ann-1"))
+  expect cancelling.propose(:serve("ann-1"), 0) fails :cancelled
+
+  expect ann.ready_to_serve() == ["ann-1"]
+  _ = act(edit ann, :serve("ann-1"))
+  expect ann.ready_to_serve().is_empty()
+  for action in [Action.serve("ann-1"), :cancel("ann-1"), change("ann-1", "bun=none")] {
+    expect ann.propose(action, 0) fails :already_served
+  }
+}

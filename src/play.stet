@@ -42,5 +42,7 @@ fn refusal_text(refusal: Refusal) -> Text {
     :unknown_step(step) => "the dish has no step named {step}"
     :cooking(reason) => reason.message
     :cancelled => "the ticket is cancelled"
+    :already_served => "the dish is already served"
+    :not_ready => "the dish isn't ready"
   }
 }

@@ -138,6 +138,7 @@ fn plate_text(plate: Plate, plate_fate: Fate) -> Text {
   }
 
   if plate.is_finished() { out.add("      finished\n") }
+  if plate.served is some(serving) { out.add("      served by {serving.node}\n") }
   if plate.binned is not none { out.add("      binned\n") }
   out
 }
@@ -158,6 +159,7 @@ pub fn event_text(node: Node, event: Event) -> Text {
     }
     :worked(:finish, _) => "finished {id}"
     :worked(:bin, _) => "binned {id}"
+    :served(plate) => "served {id} from {plate.node}"
   }
 }
 

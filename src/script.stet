@@ -76,6 +76,8 @@ fn Script.action(self, words: [Str]) -> Action {
     ["change", id, _, ..] => :change(id, parse_choices(words[2..]))
     ["change", ..] => fail invalid("expected change TICKET STEP=CHOICE...")
     ["cancel", id] => :cancel(id)
+    ["serve", id] => :serve(id)
+    ["serve", ..] => fail invalid("expected serve TICKET")
     [verb, id] if Work.from_name(verb) is some(work) => :work(id, work)
     else => fail invalid("expected order or change, or cancel, start, finish or bin and a ticket")
   }
@@ -160,6 +162,7 @@ fn action_words(action: Action) -> Text {
     :order(order) => "order {order.dish} at {order.station} {choices_text(order.choices)}"
     :change(id, choices) => "change {id} {choices_text(choices)}"
     :cancel(id) => "cancel {id}"
+    :serve(id) => "serve {id}"
     :work(id, work) => "{work.name} {id}"
   }
 }

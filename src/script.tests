@@ -29,6 +29,7 @@ test "an order keeps its steps in the order they're written" {
 test parse_line {
   "ann: change bo-1 a=1 b=2" => :act("ann", :change("bo-1", choices("a=1 b=2")))
   "ann: cancel bo-1"         => :act("ann", :cancel("bo-1"))
+  "ann: serve bo-1"          => :act("ann", :serve("bo-1"))
   "oven: bin bo-1"           => :act("oven", :work("bo-1", :bin))
   "wait 3"                   => :incident(:wait(3))
   "sync"                     => :incident(:sync)
@@ -53,6 +54,7 @@ test mistake_in {
   "ann: change ann-1"          => "expected change TICKET STEP=CHOICE..."
   "ann: change ann-1 a="       => "expected NAME=VALUE, and not a="
   "ann: change ann-1 a=1 a=2"  => "a is given twice"
+  "ann: serve"                 => "expected serve TICKET"
   "ann:"                       => "expected order or change, or cancel, start, finish or bin and a ticket"
   "wireless loss=100"          => "loss is from 0 to 99"
   "wireless repeat=101"        => "repeat is from 0 to 100"
@@ -74,6 +76,7 @@ test "every kind of line is written as it was read" {
     bo: change ann-1 cheese=swiss
     bo: cancel ann-1
     grill: finish ann-1
+    ann: serve ann-1
     disconnect ann bo
     connect ann
     crash bo
