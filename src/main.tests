@@ -24,6 +24,7 @@ test "the spec's story" with scenarios {
       Remakes required: none
       Ready to serve:
         ann-1  burger  at grill
+      Served wrong: none
       Tickets: waiting 0, cooking 1, ready 1, served 0, remake 0, cancelled 0
       Changes: update 0, remake 0, waste 0
       Spare dishes: 0
@@ -35,6 +36,7 @@ test "the spec's story" with scenarios {
       Remakes required:
         ann-1  burger  at grill, since ann asked for toppings=pickles
       Ready to serve: none
+      Served wrong: none
       Tickets: waiting 0, cooking 1, ready 0, served 0, remake 1, cancelled 0
       Changes: update 1, remake 1, waste 0
       Spare dishes: 0
@@ -67,6 +69,7 @@ test "two stations make the same dish" with scenarios {
       Remakes required: none
       Ready to serve:
         ann-1  melt  at grill
+      Served wrong: none
       Tickets: waiting 0, cooking 0, ready 1, served 0, remake 0, cancelled 0
       Changes: update 0, remake 0, waste 0
       Spare dishes: 1 (melt 1)

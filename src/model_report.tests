@@ -31,6 +31,7 @@ fn section(names: [Text], tickets: [ModelTicket]) -> List<Text> {
 
   lines.append(listing("Remakes required", tickets.filter_map(remake)))
   lines.append(listing("Ready to serve", tickets.filter_map(ready)))
+  lines.append(listing("Served wrong", tickets.flat_map(served_wrong)))
   statuses = tickets.map(ticket => ticket.status())
   verdicts = tickets.flat_map(ticket => ticket.outcomes().map(outcome => Text(outcome.verdict)))
   kinds: List<Text> = ["waiting", "cooking", "ready", "served", "remake", "cancelled"]
@@ -70,6 +71,17 @@ fn remake(ticket: ModelTicket) -> Text? {
 fn ready(ticket: ModelTicket) -> Text? {
   if ticket.status() != "ready" { return none }
   "{ticket.id} {ticket.dish} at {ticket.plates[try ticket.chosen()].station}"
+}
+
+fn served_wrong(ticket: ModelTicket) -> List<Text> {
+  if ticket.status() == "served" { return [] }
+  ticket.plates.filter_map(plate => {
+    row = "{ticket.id} {ticket.dish} served by {(try plate.servings.first()).node}"
+    if ticket.is_cancelled { return "{row}, but cancelled" }
+    made = pairs(ticket.steps, plate.made)
+    wanted = pairs(ticket.steps, ticket.wanted)
+    "{row} with {made.words().filter(pair => not wanted.words().has(pair)).join(" ")}"
+  })
 }
 
 fn change_text(change: ModelChange) -> Text {

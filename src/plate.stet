@@ -44,6 +44,8 @@ pub fn Plate.is_finished(self) -> Bool { @finished is not none }
 
 pub fn Plate.is_served(self) -> Bool { @served is not none }
 
+pub fn Plate.is_with_guest(self) -> Bool { @is_served() }
+
 // Whether it's on this station's counter.
 pub fn Plate.is_at(self, station: Str) -> Bool {
   claim result == (@station == station and @binned is none and @served is none)

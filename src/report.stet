@@ -45,10 +45,13 @@ fn section(group: [read Node]) -> Text {
   }
 
   tickets = group[0].tickets
-  remakes = oldest_first(tickets).filter(id => tickets[id].status() == :remake)
+  ids = oldest_first(tickets)
+  remakes = ids.filter(id => tickets[id].status() == :remake)
   out.add(listing("Remakes required", remakes.map(id => remake_row(id, tickets[id]))))
   ready = group[0].ready_to_serve()
   out.add(listing("Ready to serve", ready.map(id => ready_row(id, tickets[id]))))
+  wrong = ids.filter(id => tickets[id].is_served_wrong())
+  out.add(listing("Served wrong", wrong.flat_map(id => wrong_rows(id, tickets[id]))))
 
   totals = tally.of_tickets(tickets)
   statuses = Status.all.map(status => "{status.name} {totals.statuses.get(status) else 0}")
@@ -94,6 +97,23 @@ fn remake_row(id: TicketId, ticket: Ticket) -> List<Text> {
 
 fn ready_row(id: TicketId, ticket: Ticket) -> List<Text> {
   [id, ticket.dish, "at {cook.responsible(ticket)}"]
+}
+
+fn wrong_rows(id: TicketId, ticket: Ticket) -> List<List<Text>> {
+  ticket.plates
+    .filter(plate => plate.is_with_guest())
+    .map(plate => { [id, ticket.dish, wrong_text(ticket, plate)] })
+}
+
+fn wrong_text(ticket: Ticket, plate: Plate) -> Text {
+  serving = plate.served else panic("a guest's plate has been served")
+  if ticket.is_cancelled { return "served by {serving.node}, but cancelled" }
+  var out = "served by {serving.node} with"
+  for step, wanted in ticket.latest {
+    if plate.made(step) != wanted.choice { out.add(" {wanted.step}={plate.made(step)}") }
+  }
+
+  out
 }
 
 fn by_dish(counts: Map<Text, Int>) -> Text {

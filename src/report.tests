@@ -35,6 +35,7 @@ test "stations that agree share a section" {
         ann-1  burger  at grill, since ann asked for toppings=none
       Ready to serve:
         ann-2  slider  at oven
+      Served wrong: none
       Tickets: waiting 1, cooking 0, ready 1, served 0, remake 1, cancelled 1
       Changes: update 1, remake 1, waste 1
       Spare dishes: 1 (slider 1)
@@ -57,6 +58,7 @@ test "a station shows only what it has heard, and nothing while it's down" {
       Remakes required: none
       Ready to serve:
         ann-1  burger  at grill
+      Served wrong: none
       Tickets: waiting 1, cooking 2, ready 1, served 0, remake 0, cancelled 0
       Changes: update 0, remake 0, waste 0
       Spare dishes: 0

@@ -239,6 +239,11 @@ pub fn Ticket.status(self) -> Status {
   if @plates.is_empty() { :waiting } else { :remake }
 }
 
+// Whether the guest has a plate, and none that they still want.
+pub fn Ticket.is_served_wrong(self) -> Bool {
+  @plates.any(plate => plate.is_with_guest()) and @status() != :served
+}
+
 // The guest's view of a plate: it's still wanted, it's finished and not in the bin, and at every
 // step the cook saw the choice that the ticket has now.
 pub spec fn is_right(ticket: Ticket, plate: Plate) -> Bool {

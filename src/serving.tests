@@ -1,0 +1,185 @@
+// Whole scripts in which dishes are served, with all that they print.
+import ./play
+import ./script
+
+fn played(input: Str) -> Text {
+  var output = ""
+  play.play(script.parse(input), piece => output.add(piece))
+  output
+}
+
+test "a change that crossed the serving is remade, with no plate to bin" {
+  input = """
+    servers ann bo
+    stations grill oven
+    ann: order burger at grill patty=rare toppings=onion
+    sync
+    grill: start ann-1
+    grill: start ann-1
+    grill: finish ann-1
+    sync
+    disconnect bo
+    bo: change ann-1 toppings=none
+    ann: serve ann-1
+    connect bo
+    sync
+    show
+    grill: start ann-1
+    grill: start ann-1
+    grill: finish ann-1
+    sync
+    bo: serve ann-1
+    sync
+    tickets ann
+    """
+  expect played(input) == """
+    ann: ordered ann-1, burger at grill: patty=rare toppings=onion
+    grill: started ann-1: patty=rare
+    grill: started ann-1: toppings=onion
+    grill: finished ann-1
+    bo: changed ann-1: toppings=none
+    ann: served ann-1 from grill
+    As known at grill, oven
+      Queue at grill:
+        ann-1  burger  start patty=rare
+      Queue at oven: none
+      Remakes required:
+        ann-1  burger  at grill, since bo asked for toppings=none
+      Ready to serve: none
+      Served wrong:
+        ann-1  burger  served by ann with toppings=onion
+      Tickets: waiting 0, cooking 0, ready 0, served 0, remake 1, cancelled 0
+      Changes: update 0, remake 1, waste 0
+      Spare dishes: 0
+      Wasted dishes: 1 (burger 1)
+    grill: started ann-1: patty=rare
+    grill: started ann-1: toppings=none
+    grill: finished ann-1
+    bo: served ann-1 from grill
+    Tickets at ann
+      ann-1, burger at grill, patty=rare toppings=none: served
+        bo asked for toppings=none: remake
+        plate at grill: wasted
+          started patty, seeing patty=rare toppings=onion
+          started toppings, seeing patty=rare toppings=onion
+          finished
+          served by ann
+        plate at grill: fills the order
+          started patty, seeing patty=rare toppings=none
+          started toppings, seeing patty=rare toppings=none
+          finished
+          served by bo
+    As known at grill, oven
+      Queue at grill: none
+      Queue at oven: none
+      Remakes required: none
+      Ready to serve: none
+      Served wrong: none
+      Tickets: waiting 0, cooking 0, ready 0, served 1, remake 0, cancelled 0
+      Changes: update 0, remake 1, waste 0
+      Spare dishes: 0
+      Wasted dishes: 1 (burger 1)
+
+    """
+}
+
+test "undoing a change makes the ticket served again, though the cook binned the plate" {
+  input = """
+    servers ann bo
+    stations grill oven
+    ann: order burger at grill patty=rare toppings=onion
+    sync
+    grill: start ann-1
+    grill: start ann-1
+    grill: finish ann-1
+    sync
+    disconnect ann
+    bo: change ann-1 toppings=none
+    ann: serve ann-1
+    sync
+    grill: bin ann-1
+    grill: start ann-1
+    connect ann
+    sync
+    show
+    ann: change ann-1 toppings=onion
+    sync
+    tickets bo
+    """
+  expect played(input) == """
+    ann: ordered ann-1, burger at grill: patty=rare toppings=onion
+    grill: started ann-1: patty=rare
+    grill: started ann-1: toppings=onion
+    grill: finished ann-1
+    bo: changed ann-1: toppings=none
+    ann: served ann-1 from grill
+    grill: binned ann-1
+    grill: started ann-1: patty=rare
+    As known at grill, oven
+      Queue at grill:
+        ann-1  burger  start toppings=none
+      Queue at oven: none
+      Remakes required: none
+      Ready to serve: none
+      Served wrong:
+        ann-1  burger  served by ann with toppings=onion
+      Tickets: waiting 0, cooking 1, ready 0, served 0, remake 0, cancelled 0
+      Changes: update 0, remake 1, waste 0
+      Spare dishes: 0
+      Wasted dishes: 1 (burger 1)
+    ann: changed ann-1: toppings=onion
+    Tickets at bo
+      ann-1, burger at grill, patty=rare toppings=onion: served
+        bo asked for toppings=none: update
+        ann asked for toppings=onion: update
+        plate at grill: fills the order
+          started patty, seeing patty=rare toppings=onion
+          started toppings, seeing patty=rare toppings=onion
+          finished
+          served by ann
+        plate at grill: spare
+          started patty, seeing patty=rare toppings=none
+    As known at grill, oven
+      Queue at grill: none
+      Queue at oven: none
+      Remakes required: none
+      Ready to serve: none
+      Served wrong: none
+      Tickets: waiting 0, cooking 0, ready 0, served 1, remake 0, cancelled 0
+      Changes: update 2, remake 0, waste 0
+      Spare dishes: 1 (burger 1)
+      Wasted dishes: 0
+
+    """
+}
+
+test "each wrong plate is listed, oldest first, with every wrong step in cooking order" {
+  input = """
+    servers ann bo cy
+    stations grill oven
+    ann: order melt at grill bread=rye cheese=swiss side=none
+    sync
+    disconnect bo oven
+    disconnect cy
+    oven: start ann-1
+    grill: start ann-1
+    grill: start ann-1
+    grill: start ann-1
+    grill: finish ann-1
+    oven: start ann-1
+    oven: start ann-1
+    oven: finish ann-1
+    sync
+    ann: serve ann-1
+    bo: serve ann-1
+    cy: change ann-1 side=slaw bread=white
+    connect bo oven cy
+    sync
+    """
+  expect played(input).contains("""
+      Served wrong:
+        ann-1  melt  served by bo with bread=rye side=none
+        ann-1  melt  served by ann with bread=rye side=none
+      Tickets:
+    """)
+}
