@@ -1,4 +1,4 @@
-import ./helpers { burger, cancel, change, cook, serve, whole_burger }
+import ./helpers { burger, cancel, change, cook, serve, take_back, whole_burger }
 
 test "the first to finish fills the order, whoever began first and whoever is heard first" {
   var ticket = burger()
@@ -46,4 +46,15 @@ test "the first plate to be served fills the order, even if another was finished
   expect of_plates(ticket) == [:spare, :fills_order]
   serve(edit ticket, 6, "cy", 0)
   expect of_plates(ticket) == [:fills_order, :spare]
+}
+
+test "a returned plate is wasted for good, and a spare takes over" {
+  var ticket = burger()
+  cook(edit ticket, 1, "grill", whole_burger)
+  cook(edit ticket, 2, "oven", [:start])
+  serve(edit ticket, 4, "ann", 0)
+  take_back(edit ticket, 5, [0])
+  expect of_plates(ticket) == [:wasted, :cooking]
+  serve(edit ticket, 6, "bo", 0)
+  expect of_plates(ticket) == [:wasted, :cooking]
 }

@@ -47,4 +47,9 @@ pub fn serve(edit ticket: Ticket, time: Int, server: Str, plate: Size) {
   ticket.serve(ticket.plates[plate].begun, Stamp { time, node: server })
 }
 
+// Returns the plates at these positions.
+pub fn take_back(edit ticket: Ticket, time: Int, plates: [Size]) {
+  amend(edit ticket, time, :take_back(plates.map(at => ticket.plates[at].begun)))
+}
+
 pub const whole_burger: [Work; 3] = [:start, :start, :finish]

@@ -9,9 +9,11 @@ pub type Plate {
   pub readonly finished: Stamp? = none,
   pub readonly binned: Version? = none,  // The version that the cook threw it away for.
   pub readonly served: Stamp? = none,    // The first time that a server took it to the guest.
+  pub readonly is_returned: Bool = false,
 }
   claim every at, saw in @steps { at < saw.size }
   claim if @served is not none { @finished is not none and @binned is none }
+  claim if @is_returned { @served is not none }
 
 // A plate begins with its first step.
 pub fn Plate.new(saw: Version, stamp: Stamp) -> Plate {
@@ -40,11 +42,17 @@ pub fn Plate.serve(edit self, stamp: Stamp) {
   @binned = none
 }
 
+pub fn Plate.take_back(edit self) {
+  require @is_served()
+
+  @is_returned = true
+}
+
 pub fn Plate.is_finished(self) -> Bool { @finished is not none }
 
 pub fn Plate.is_served(self) -> Bool { @served is not none }
 
-pub fn Plate.is_with_guest(self) -> Bool { @is_served() }
+pub fn Plate.is_with_guest(self) -> Bool { @is_served() and not @is_returned }
 
 // Whether it's on this station's counter.
 pub fn Plate.is_at(self, station: Str) -> Bool {

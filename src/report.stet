@@ -159,6 +159,7 @@ fn plate_text(plate: Plate, plate_fate: Fate) -> Text {
 
   if plate.is_finished() { out.add("      finished\n") }
   if plate.served is some(serving) { out.add("      served by {serving.node}\n") }
+  if plate.is_returned { out.add("      returned\n") }
   if plate.binned is not none { out.add("      binned\n") }
   out
 }
@@ -173,6 +174,7 @@ pub fn event_text(node: Node, event: Event) -> Text {
       "ordered {id}, {order.dish} at {order.station}: {choices_text(order.choices)}"
     :amended(:change(choices), _) => "changed {id}: {choices_text(choices)}"
     :amended(:cancel, _) => "cancelled {id}"
+    :amended(:take_back(_), _) => "returned {id}"
     :worked(:start, saw) => {
       step = steps_started(node.tickets[id], node.name) - 1
       "started {id}: {instruction_text(saw[step])}"
@@ -193,5 +195,6 @@ fn amendment_text(amendment: Amendment) -> Text {
   match amendment.request {
     :change(choices) => "{amendment.stamp.node} asked for {choices_text(choices)}"
     :cancel => "{amendment.stamp.node} cancelled"
+    :take_back(_) => "{amendment.stamp.node} returned it"
   }
 }

@@ -7,7 +7,8 @@ import ./version { Choices, Instruction, Version }
 
 pub data Order { dish: Text, station: Text, choices: Choices } where not choices.is_empty()
 
-pub type Request = change(Choices) | cancel
+// A return names its plates by when and where they were begun.
+pub type Request = change(Choices) | cancel | take_back(plates: List<Stamp>)
 
 // What a server asked for after placing the order. Its revision says where it comes among the other
 // amendments, and its stamp where it comes among the cooking.
@@ -19,6 +20,11 @@ pub fn Amendment.choice_for(self, step: Str) -> Text? {
 
   :change(choices) = @request else return none
   choices.get(step)
+}
+
+// Whether it's a return that names this plate.
+pub fn Amendment.takes_back(self, plate: Plate) -> Bool {
+  @request is :take_back(plates) and plates.has(plate.begun)
 }
 
 // What a cook can do to a dish.
@@ -39,6 +45,12 @@ pub type Ticket {
   claim @latest.size == @ordered.size
   claim every at, now in @latest { is_in_force(now, @ordered[at], @amendments) }
   claim @is_cancelled == any amendment in @amendments { amendment.request is :cancel }
+
+  // A plate is returned exactly when a return names it, and a return names only served plates.
+  claim every plate in @plates {
+    plate.is_returned == any amendment in @amendments { amendment.takes_back(plate) }
+  }
+  claim every amendment in @amendments { names_served_plates(amendment, @plates) }
 
   // The order comes first, and no amendment is listed twice.
   claim every first in @ordered { first.since == original }
@@ -79,6 +91,11 @@ pub spec fn asked_for(amendment: Amendment, instruction: Instruction) -> Bool {
     and amendment.choice_for(instruction.step) == instruction.choice
 }
 
+pub fn names_served_plates(amendment: Amendment, plates: [Plate]) -> Bool {
+  :take_back(named) = amendment.request else return true
+  named.all(begun => plates.any(plate => plate.begun == begun and plate.is_served()))
+}
+
 pub fn Ticket.new(order: Order, stamp: Stamp) -> Ticket {
   claim result.dish == order.dish and result.station == order.station and result.placed == stamp
   claim result.amendments.is_empty() and result.plates.is_empty()
@@ -111,14 +128,25 @@ pub proof fn the_later_clock_wins(ours: Ticket, clock: Stamp, theirs: Ticket, la
 pub fn Ticket.amend(edit self, take amendment: Amendment) {
   require @placed < amendment.stamp and original < amendment.revision
   require @amendments.all(other => other.revision != amendment.revision)
+  require names_served_plates(amendment, @plates)
 
-  // The amendment is added to the others, and a cancellation leaves the instructions alone.
-  claim has_same_order(self, old self) and @plates == old @plates
+  // The amendment is added to the others, and only a change touches the instructions.
+  claim has_same_order(self, old self)
   claim is_permutation(@amendments, old @amendments + [old amendment])
-  claim if old amendment.request is :cancel { @latest == old @latest }
+  claim if old amendment.request is not :change(_) { @latest == old @latest }
   claim @is_cancelled == (old @is_cancelled or old amendment.request is :cancel)
   claim if old amendment.request is :change(choices) {
     @latest == version.changed(old @latest, choices, old amendment.revision)
+  }
+
+  // A return marks the plates that it names, and nothing else touches a plate.
+  claim if old amendment.request is not :take_back(_) { @plates == old @plates }
+  claim @plates.size == old @plates.size and every at, was in old @plates {
+    if (old amendment).takes_back(was) {
+      is_taken_back(was, @plates[at])
+    } else {
+      @plates[at] == was
+    }
   }
 
   // A change spoils no plate that hasn't reached its steps. If none has, it causes no remake.
@@ -137,6 +165,9 @@ pub fn Ticket.amend(edit self, take amendment: Amendment) {
   match amendment.request {
     :change(choices) => @latest = version.changed(@latest, choices, amendment.revision)
     :cancel => @is_cancelled = true
+    :take_back(_) => for edit plate in @plates {
+      if amendment.takes_back(plate) { plate.take_back() }
+    }
   }
 
   at = @amendments.partition_point(other => other.revision < amendment.revision)
@@ -214,10 +245,11 @@ pub fn Ticket.can_use(self, plate: Plate) -> Bool {
   claim result
     == (not @is_cancelled
       and plate.binned is none
+      and not plate.is_returned
       and plate.steps.size <= @latest.size
       and every at, saw in plate.steps { saw[at].choice == @latest[at].choice })
 
-  not @is_cancelled and plate.binned is none and plate.follows(@latest)
+  not @is_cancelled and plate.binned is none and not plate.is_returned and plate.follows(@latest)
 }
 
 // `remake` means that food was started, and none of it can be used.
@@ -244,12 +276,13 @@ pub fn Ticket.is_served_wrong(self) -> Bool {
   @plates.any(plate => plate.is_with_guest()) and @status() != :served
 }
 
-// The guest's view of a plate: it's still wanted, it's finished and not in the bin, and at every
-// step the cook saw the choice that the ticket has now.
+// The guest's view of a plate: it's still wanted, it's finished, it's not in the bin or returned,
+// and at every step the cook saw the choice that the ticket has now.
 pub spec fn is_right(ticket: Ticket, plate: Plate) -> Bool {
   not ticket.is_cancelled
     and plate.finished is not none
     and plate.binned is none
+    and not plate.is_returned
     and plate.steps.size == ticket.latest.size
     and every at, wanted in ticket.latest { plate.steps[at][at].choice == wanted.choice }
 }
@@ -272,6 +305,7 @@ pub spec fn is_moved_on(was: Plate, now: Plate, work: Work, saw: Version, stamp:
   now.station == was.station
     and now.begun == was.begun
     and now.served == was.served
+    and now.is_returned == was.is_returned
     and now.steps == (if work == :start { was.steps + [saw] } else { was.steps })
     and (if work == :finish { now.finished == stamp } else { now.finished == was.finished })
     and (if work == :bin { now.binned == saw } else { now.binned == was.binned })
@@ -284,5 +318,16 @@ pub spec fn is_taken_out(was: Plate, now: Plate, stamp: Stamp) -> Bool {
     and now.steps == was.steps
     and now.finished == was.finished
     and now.binned is none
+    and now.is_returned == was.is_returned
     and now.served == (if was.served is some(first) and first < stamp { first } else { stamp })
+}
+
+pub spec fn is_taken_back(was: Plate, now: Plate) -> Bool {
+  now.station == was.station
+    and now.begun == was.begun
+    and now.steps == was.steps
+    and now.finished == was.finished
+    and now.binned == was.binned
+    and now.served == was.served
+    and now.is_returned
 }

@@ -32,6 +32,11 @@ fn spoiler_of_step(ticket: Ticket, plate: Plate, step: Size, end: Size) -> Size?
   spoiler
 }
 
+// Whether an amendment makes a plate useless, however it was cooked.
+fn writes_off(amendment: Amendment, plate: Plate) -> Bool {
+  amendment.request is :cancel or amendment.takes_back(plate)
+}
+
 // Returns the position of the first amendment that made a plate useless and wasn't undone, or none
 // if it's still good.
 fn spoiler(ticket: Ticket, plate: Plate) -> Size? {
@@ -39,11 +44,11 @@ fn spoiler(ticket: Ticket, plate: Plate) -> Size? {
   claim if result is some(at) { at < ticket.amendments.size and spoils(ticket, at, plate) }
   claim every at in 0..(result else ticket.amendments.size) { not spoils(ticket, at, plate) }
 
-  var first = ticket.amendments.find_where(amendment => amendment.request is :cancel)
+  var first = ticket.amendments.find_where(amendment => writes_off(amendment, plate))
   for step in 0..plate.steps.size {
     invariant if first is some(at) { at < ticket.amendments.size and spoils(ticket, at, plate) }
     invariant every at in 0..(first else ticket.amendments.size) {
-      ticket.amendments[at].request is not :cancel and every done in 0..step {
+      not writes_off(ticket.amendments[at], plate) and every done in 0..step {
         not spoils_step(ticket, at, plate, done, ticket.amendments.size)
       }
     }
@@ -179,6 +184,7 @@ spec fn could_spoil(ticket: Ticket, at: Int, plate: Plate) -> Bool {
   match ticket.amendments[at].request {
     :change(choices) => not is_unstarted(ticket, choices, plate)
     :cancel => true
+    :take_back(plates) => plates.has(plate.begun)
   }
 }
 
@@ -209,9 +215,11 @@ spec fn is_first_to_spoil(ticket: Ticket, plate: Plate, step: Int, first: Size?,
 
 // Whether an amendment left a plate useless for good.
 spec fn spoils(ticket: Ticket, at: Int, plate: Plate) -> Bool {
-  ticket.amendments[at].request is :cancel or any step in 0..plate.steps.size {
-    spoils_step(ticket, at, plate, step, ticket.amendments.size)
-  }
+  ticket.amendments[at].request is :cancel
+    or (ticket.amendments[at].request is :take_back(plates) and plates.has(plate.begun))
+    or any step in 0..plate.steps.size {
+      spoils_step(ticket, at, plate, step, ticket.amendments.size)
+    }
 }
 
 // Whether an amendment is the first to spoil some plate.

@@ -1,6 +1,6 @@
 import random
 import ./cook as rules
-import ./helpers { burger, cancel, change, cook, whole_burger }
+import ./helpers { burger, cancel, change, cook, serve, take_back, whole_burger }
 import ./stamp { Stamp }
 import ./ticket { Work }
 
@@ -108,6 +108,31 @@ test "a plate that's never right again doesn't turn a remake into waste" {
   // only if the first was begun.
   change(edit ticket, 8, "patty=medium toppings=none")
   expect of_amendments(ticket) == [:remake, if is_remade { :remake } else { :update }]
+}
+
+fn served_burger() -> Ticket {
+  var ticket = burger()
+  cook(edit ticket, 1, "grill", whole_burger)
+  serve(edit ticket, 4, "ann", 0)
+  ticket
+}
+
+test "a return is a remake, or waste if another plate can carry on" {
+  has_spare = each(false, true)
+  var ticket = served_burger()
+  if has_spare { cook(edit ticket, 2, "oven", [:start]) }
+  take_back(edit ticket, 5, [0])
+  take_back(edit ticket, 6, [0])
+  expect of_amendments(ticket) == [if has_spare { :waste } else { :remake }, :update]
+}
+
+test "returning a spoiled plate is an update, until the change that spoiled it is undone" {
+  var ticket = served_burger()
+  change(edit ticket, 5, "patty=rare")
+  take_back(edit ticket, 6, [0])
+  expect of_amendments(ticket) == [:remake, :update]
+  change(edit ticket, 7, "patty=medium")
+  expect of_amendments(ticket) == [:update, :remake, :update]
 }
 
 // A change that left nothing to serve, and how many plates had been begun by then.
