@@ -1,7 +1,9 @@
 // Has two servers and two stations fight over a few tickets while everything fails, and checks the
 // rules in NOTES.md on every node after every move.
 import random
-import ./checks { check_against_model, check_reports, check_serving, check_start_line }
+import ./checks {
+  check_against_model, check_reports, check_return, check_serving, check_start_line,
+}
 import ./device { Device }
 import ./event { Event }
 import ./helpers { choices }
@@ -37,6 +39,7 @@ fn Chaos.act(edit self, name: Str, action: Action) {
     :confirmed(event) => {
       if event.fact is :worked(:start, _) { check_start_line(@kitchen.devices[name], event) }
       if event.fact is :served(_) { check_serving(@kitchen.devices[name], event) }
+      if event.fact is :amended(:take_back(_), _) { check_return(@kitchen.devices[name], event) }
       @confirmed.push(event)
     }
     :interrupted => @interrupted += 1
@@ -54,7 +57,7 @@ fn Chaos.move(edit self) {
   server = @pick("ann bo")
   station = @pick("grill oven")
   id = @pick("ann-1 ann-1 ann-1 bo-1 bo-1 ann-2")
-  match @rng.below(108) {
+  match @rng.below(112) {
     0..=1 => @order(server)
     2 => @act(server, :cancel(id))
     3..=14 => {
@@ -64,6 +67,7 @@ fn Chaos.move(edit self) {
     15..=54 => for work in [Work.bin, :finish, :start] { @act(station, :work(id, work)) }
     55..=79 => @kitchen.undergo(:wait(2))
     80..=87 => @act(server, :serve(id))
+    88..=91 => @act(server, :take_back(id))
     else => @kitchen.undergo(@trouble())
   }
 }

@@ -89,3 +89,10 @@ pub fn check_serving(device: Device, event: Event) {
   expect ticket.status() == "ready" and event.fact == :served(plate.begun)
   expect report.event_text(node, event) == "served {ticket.id} from {plate.station}"
 }
+
+// The device has just taken back every plate that it knew the guest had, and there was one.
+pub fn check_return(device: Device, event: Event) {
+  ticket = model.replay(device.disk.filter(other => other != event), event.ticket)
+  plates = ticket.plates.filter(plate => plate.is_on_table()).map(plate => plate.begun)
+  expect not plates.is_empty() and event.fact is :amended(:take_back(named), _) and named == plates
+}

@@ -13,12 +13,15 @@ pub data ModelPlate {
   finished: Stamp? = none,
   is_binned: Bool = false,
   servings: List<Stamp> = [],  // The earliest is first.
-  seen: List<Version> = [],    // What the cook saw each time that they did something.
+  returns: List<Stamp> = [],
+  seen: List<Version> = [],  // What the cook saw each time that they did something.
 }
 
 pub fn ModelPlate.is_on_counter(self) -> Bool { not @is_binned and @servings.is_empty() }
 
-// A change or a cancellation, and what the guest wanted after it.
+pub fn ModelPlate.is_on_table(self) -> Bool { not @servings.is_empty() and @returns.is_empty() }
+
+// A change, a cancellation or a return, and what the guest wanted after it.
 pub data ModelChange { stamp: Stamp, revision: Revision, request: Request, wanted: List<Text> }
 
 pub data ModelTicket {
@@ -41,8 +44,13 @@ pub fn replay(events: [Event], id: Str) -> ModelTicket {
     stamp = event.stamp
     match event.fact {
       :ordered(_) => panic("two orders have one id")
-      :amended(request, revision) =>
+      :amended(request, revision) => {
         changes.push(ModelChange { stamp, revision, request, wanted: [] })
+        :take_back(named) = request else continue
+        for edit plate in plates {
+          if named.has(plate.begun) { plate.returns.push(stamp) }
+        }
+      }
       :worked(work, saw) => {
         station = stamp.node
         is_under_way = plates.any(plate => {
@@ -101,7 +109,10 @@ pub fn tickets(events: [Event]) -> List<ModelTicket> {
 }
 
 pub fn ModelTicket.is_good(self, plate: ModelPlate) -> Bool {
-  not @is_cancelled and not plate.is_binned and plate.made == @wanted.first_items(plate.made.size)
+  not @is_cancelled
+    and not plate.is_binned
+    and plate.returns.is_empty()
+    and plate.made == @wanted.first_items(plate.made.size)
 }
 
 // The good plate that was served first, or else finished first, or else the oldest of those with
@@ -163,6 +174,7 @@ fn ModelTicket.stays_wrong(self, plate: ModelPlate, step: Size, from: Size) -> B
 fn ModelTicket.spoiler(self, plate: ModelPlate) -> Size? {
   for at, change in @changes {
     if change.request is :cancel
+        or plate.returns.has(change.stamp)
         or any step in 0..plate.made.size { @stays_wrong(plate, step, at) } {
       return at
     }

@@ -75,8 +75,8 @@ fn ready(ticket: ModelTicket) -> Text? {
 
 fn served_wrong(ticket: ModelTicket) -> List<Text> {
   if ticket.status() == "served" { return [] }
-  ticket.plates.filter_map(plate => {
-    row = "{ticket.id} {ticket.dish} served by {(try plate.servings.first()).node}"
+  ticket.plates.filter(plate => plate.is_on_table()).map(plate => {
+    row = "{ticket.id} {ticket.dish} served by {plate.servings[0].node}"
     if ticket.is_cancelled { return "{row}, but cancelled" }
     made = pairs(ticket.steps, plate.made)
     wanted = pairs(ticket.steps, ticket.wanted)
@@ -85,6 +85,7 @@ fn served_wrong(ticket: ModelTicket) -> List<Text> {
 }
 
 fn change_text(change: ModelChange) -> Text {
+  if change.request is :take_back(_) { return "{change.stamp.node} returned it" }
   :change(choices) = change.request else return "{change.stamp.node} cancelled"
   "{change.stamp.node} asked for {pairs(choices.keys(), choices.values())}"
 }
@@ -137,6 +138,7 @@ fn progress(ticket: ModelTicket, plate: ModelPlate) -> List<Text> {
 
   if plate.finished is not none { lines.push("finished") }
   if plate.servings.first() is some(serving) { lines.push("served by {serving.node}") }
+  if not plate.returns.is_empty() { lines.push("returned") }
   if plate.is_binned { lines.push("binned") }
   lines
 }

@@ -16,6 +16,7 @@ pub type Action =
   | change(TicketId, Choices)
   | cancel(TicketId)
   | serve(TicketId)
+  | take_back(TicketId)
   | work(TicketId, Work)
 
 pub type Refusal =
@@ -26,6 +27,7 @@ pub type Refusal =
   | cancelled
   | already_served
   | not_ready
+  | nothing_to_return
 
 pub type Node {
   pub readonly name: Text,
@@ -91,6 +93,19 @@ pub fn Node.propose(self, action: Action, now: Int) -> Event {
       }
   }
 
+  // A return names just the plates that the guest has, and needs only that there's one.
+  claim if action is :take_back(id) {
+    succeeds
+        == (@role == :server
+          and @tickets.get(id) is some(ticket)
+          and ticket.plates.any(plate => plate.is_with_guest()))
+      and if succeeds {
+        result.fact is :amended(:take_back(named), _)
+          and @is_amendment(result, id, :take_back(named), now)
+          and every plate in @tickets[id].plates { named.has(plate.begun) == plate.is_with_guest() }
+      }
+  }
+
   // A station's work is refused only by the cooking rules, so it can always follow its queue.
   claim if action is :work(id, work) {
     succeeds
@@ -126,6 +141,12 @@ pub fn Node.propose(self, action: Action, now: Int) -> Event {
       if ticket.status() != :ready { fail Refusal.not_ready }
       at = fate.lead(ticket) else panic("a ready dish has a plate")
       (id, Fact.served(ticket.plates[at].begun))
+    }
+    :take_back(id) => {
+      @allow_only(:server)
+      plates = @known(id).plates.filter(plate => plate.is_with_guest())
+      if plates.is_empty() { fail Refusal.nothing_to_return }
+      (id, @amendment(id, :take_back(plates.map(plate => plate.begun)), now))
     }
     :work(id, work) => {
       @allow_only(:station)

@@ -52,7 +52,11 @@ pub fn Plate.is_finished(self) -> Bool { @finished is not none }
 
 pub fn Plate.is_served(self) -> Bool { @served is not none }
 
-pub fn Plate.is_with_guest(self) -> Bool { @is_served() and not @is_returned }
+pub fn Plate.is_with_guest(self) -> Bool {
+  claim result == (@served is not none and not @is_returned)
+
+  @is_served() and not @is_returned
+}
 
 // Whether it's on this station's counter.
 pub fn Plate.is_at(self, station: Str) -> Bool {

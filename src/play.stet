@@ -44,5 +44,6 @@ fn refusal_text(refusal: Refusal) -> Text {
     :cancelled => "the ticket is cancelled"
     :already_served => "the dish is already served"
     :not_ready => "the dish isn't ready"
+    :nothing_to_return => "the guest has no plate of that dish"
   }
 }

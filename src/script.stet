@@ -77,7 +77,8 @@ fn Script.action(self, words: [Str]) -> Action {
     ["change", ..] => fail invalid("expected change TICKET STEP=CHOICE...")
     ["cancel", id] => :cancel(id)
     ["serve", id] => :serve(id)
-    ["serve", ..] => fail invalid("expected serve TICKET")
+    ["return", id] => :take_back(id)
+    ["serve" | "return", ..] => fail invalid("expected {words[0]} TICKET")
     [verb, id] if Work.from_name(verb) is some(work) => :work(id, work)
     else => fail invalid("expected order or change, or cancel, start, finish or bin and a ticket")
   }
@@ -163,6 +164,7 @@ fn action_words(action: Action) -> Text {
     :change(id, choices) => "change {id} {choices_text(choices)}"
     :cancel(id) => "cancel {id}"
     :serve(id) => "serve {id}"
+    :take_back(id) => "return {id}"
     :work(id, work) => "{work.name} {id}"
   }
 }

@@ -30,6 +30,7 @@ test parse_line {
   "ann: change bo-1 a=1 b=2" => :act("ann", :change("bo-1", choices("a=1 b=2")))
   "ann: cancel bo-1"         => :act("ann", :cancel("bo-1"))
   "ann: serve bo-1"          => :act("ann", :serve("bo-1"))
+  "ann: return bo-1"         => :act("ann", :take_back("bo-1"))
   "oven: bin bo-1"           => :act("oven", :work("bo-1", :bin))
   "wait 3"                   => :incident(:wait(3))
   "sync"                     => :incident(:sync)
@@ -55,6 +56,7 @@ test mistake_in {
   "ann: change ann-1 a="       => "expected NAME=VALUE, and not a="
   "ann: change ann-1 a=1 a=2"  => "a is given twice"
   "ann: serve"                 => "expected serve TICKET"
+  "ann: return ann-1 ann-2"    => "expected return TICKET"
   "ann:"                       => "expected order or change, or cancel, start, finish or bin and a ticket"
   "wireless loss=100"          => "loss is from 0 to 99"
   "wireless repeat=101"        => "repeat is from 0 to 100"
@@ -77,6 +79,7 @@ test "every kind of line is written as it was read" {
     bo: cancel ann-1
     grill: finish ann-1
     ann: serve ann-1
+    bo: return ann-1
     disconnect ann bo
     connect ann
     crash bo

@@ -1,4 +1,4 @@
-// Whole scripts in which dishes are served, with all that they print.
+// Whole scripts in which dishes are served and returned, with all that they print.
 import ./play
 import ./script
 
@@ -182,4 +182,155 @@ test "each wrong plate is listed, oldest first, with every wrong step in cooking
         ann-1  melt  served by ann with bread=rye side=none
       Tickets:
     """)
+}
+
+test "a ready dish is listed until it's served, and is then closed" {
+  input = """
+    servers ann bo
+    stations grill oven
+    ann: order burger at grill patty=rare toppings=onion
+    bo: order melt at oven cheese=swiss
+    bo: serve ann-1
+    sync
+    ann: serve ann-1
+    oven: start bo-1
+    oven: finish bo-1
+    grill: start ann-1
+    grill: start ann-1
+    grill: finish ann-1
+    sync
+    show
+    ann: return ann-1
+    grill: serve ann-1
+    bo: serve ann-1
+    crash bo
+    restart bo
+    sync
+    ann: serve ann-1
+    ann: change ann-1 toppings=none
+    ann: cancel ann-1
+    oven: start ann-1
+    grill: bin ann-1
+    grill: return ann-1
+    tickets ann
+    """
+  expect played(input) == """
+    ann: ordered ann-1, burger at grill: patty=rare toppings=onion
+    bo: ordered bo-1, melt at oven: cheese=swiss
+    bo: refused, because this device hasn't heard of that ticket
+    ann: refused, because the dish isn't ready
+    oven: started bo-1: cheese=swiss
+    oven: finished bo-1
+    grill: started ann-1: patty=rare
+    grill: started ann-1: toppings=onion
+    grill: finished ann-1
+    As known at grill, oven
+      Queue at grill: none
+      Queue at oven: none
+      Remakes required: none
+      Ready to serve:
+        ann-1  burger  at grill
+        bo-1   melt    at oven
+      Served wrong: none
+      Tickets: waiting 0, cooking 0, ready 2, served 0, remake 0, cancelled 0
+      Changes: update 0, remake 0, waste 0
+      Spare dishes: 0
+      Wasted dishes: 0
+    ann: refused, because the guest has no plate of that dish
+    grill: refused, because only a server can do that
+    bo: served ann-1 from grill
+    ann: refused, because the dish is already served
+    ann: refused, because the dish is already served
+    ann: refused, because the dish is already served
+    oven: refused, because the dish is already served
+    grill: refused, because this station has no plate of that dish
+    grill: refused, because only a server can do that
+    Tickets at ann
+      ann-1, burger at grill, patty=rare toppings=onion: served
+        plate at grill: fills the order
+          started patty, seeing patty=rare toppings=onion
+          started toppings, seeing patty=rare toppings=onion
+          finished
+          served by bo
+      bo-1, melt at oven, cheese=swiss: ready
+        plate at oven: fills the order
+          started cheese, seeing cheese=swiss
+          finished
+    As known at grill, oven
+      Queue at grill: none
+      Queue at oven: none
+      Remakes required: none
+      Ready to serve:
+        bo-1  melt  at oven
+      Served wrong: none
+      Tickets: waiting 0, cooking 0, ready 1, served 1, remake 0, cancelled 0
+      Changes: update 0, remake 0, waste 0
+      Spare dishes: 0
+      Wasted dishes: 0
+
+    """
+}
+
+test "a dish that was served as it was cancelled is listed until it's returned" {
+  input = """
+    servers ann bo
+    stations grill oven
+    ann: order melt at grill cheese=swiss
+    sync
+    grill: start ann-1
+    grill: finish ann-1
+    sync
+    disconnect bo
+    ann: serve ann-1
+    bo: cancel ann-1
+    connect bo
+    sync
+    show
+    ann: serve ann-1
+    bo: return ann-1
+    bo: return ann-1
+    sync
+    tickets ann
+    """
+  expect played(input) == """
+    ann: ordered ann-1, melt at grill: cheese=swiss
+    grill: started ann-1: cheese=swiss
+    grill: finished ann-1
+    ann: served ann-1 from grill
+    bo: cancelled ann-1
+    As known at grill, oven
+      Queue at grill: none
+      Queue at oven: none
+      Remakes required: none
+      Ready to serve: none
+      Served wrong:
+        ann-1  melt  served by ann, but cancelled
+      Tickets: waiting 0, cooking 0, ready 0, served 0, remake 0, cancelled 1
+      Changes: update 0, remake 0, waste 1
+      Spare dishes: 0
+      Wasted dishes: 1 (melt 1)
+    ann: refused, because the ticket is cancelled
+    bo: returned ann-1
+    bo: refused, because the guest has no plate of that dish
+    Tickets at ann
+      ann-1, melt at grill, cheese=swiss: cancelled
+        bo cancelled: waste
+        bo returned it: update
+        plate at grill: wasted
+          started cheese, seeing cheese=swiss
+          finished
+          served by ann
+          returned
+    As known at grill, oven
+      Queue at grill: none
+      Queue at oven: none
+      Remakes required: none
+      Ready to serve: none
+      Served wrong: none
+      Tickets: waiting 0, cooking 0, ready 0, served 0, remake 0, cancelled 1
+      Changes: update 1, remake 0, waste 1
+      Spare dishes: 0
+      Wasted dishes: 1 (melt 1)
+
+    """
 }
