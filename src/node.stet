@@ -238,6 +238,7 @@ pub fn Node.merge(edit self, take event: Event) {
     :amended(request, revision) => @tickets[id].amend(Amendment { stamp, revision, request })
     // allow(slow-guard): it only looks through one ticket's plates, for a repeat.
     :worked(work, saw) => @tickets[id].record(work, saw, stamp)
+    // allow(slow-guard): it only looks through one ticket's plates, for the one that's named.
     :served(plate) => @tickets[id].serve(plate, stamp)
   }
 

@@ -334,3 +334,262 @@ test "a dish that was served as it was cancelled is listed until it's returned" 
 
     """
 }
+
+test "the served plate fills the order, and a spare takes over when it's returned" {
+  input = """
+    servers ann bo
+    stations grill oven
+    ann: order melt at grill cheese=swiss
+    sync
+    disconnect grill
+    grill: start ann-1
+    grill: finish ann-1
+    oven: start ann-1
+    oven: finish ann-1
+    sync
+    ann: serve ann-1
+    connect grill
+    sync
+    tickets bo
+    ann: return ann-1
+    sync
+    show
+    bo: serve ann-1
+    tickets bo
+    """
+  expect played(input) == """
+    ann: ordered ann-1, melt at grill: cheese=swiss
+    grill: started ann-1: cheese=swiss
+    grill: finished ann-1
+    oven: started ann-1: cheese=swiss
+    oven: finished ann-1
+    ann: served ann-1 from oven
+    Tickets at bo
+      ann-1, melt at grill, cheese=swiss: served
+        plate at grill: spare
+          started cheese, seeing cheese=swiss
+          finished
+        plate at oven: fills the order
+          started cheese, seeing cheese=swiss
+          finished
+          served by ann
+    ann: returned ann-1
+    As known at grill, oven
+      Queue at grill: none
+      Queue at oven: none
+      Remakes required: none
+      Ready to serve:
+        ann-1  melt  at grill
+      Served wrong: none
+      Tickets: waiting 0, cooking 0, ready 1, served 0, remake 0, cancelled 0
+      Changes: update 0, remake 0, waste 1
+      Spare dishes: 0
+      Wasted dishes: 1 (melt 1)
+    bo: served ann-1 from grill
+    Tickets at bo
+      ann-1, melt at grill, cheese=swiss: served
+        ann returned it: waste
+        plate at grill: fills the order
+          started cheese, seeing cheese=swiss
+          finished
+          served by bo
+        plate at oven: wasted
+          started cheese, seeing cheese=swiss
+          finished
+          served by ann
+          returned
+    As known at grill, oven
+      Queue at grill: none
+      Queue at oven: none
+      Remakes required: none
+      Ready to serve:
+        ann-1  melt  at grill
+      Served wrong: none
+      Tickets: waiting 0, cooking 0, ready 1, served 0, remake 0, cancelled 0
+      Changes: update 0, remake 0, waste 1
+      Spare dishes: 0
+      Wasted dishes: 1 (melt 1)
+
+    """
+}
+
+test "crossing servings and returns of one plate count once" {
+  input = """
+    servers ann bo
+    stations grill oven
+    ann: order burger at grill patty=rare toppings=onion
+    sync
+    grill: start ann-1
+    grill: start ann-1
+    grill: finish ann-1
+    sync
+    disconnect bo
+    ann: serve ann-1
+    ann: return ann-1
+    bo: serve ann-1
+    bo: return ann-1
+    connect bo
+    sync
+    bo: change ann-1 patty=well
+    sync
+    tickets grill
+    """
+  expect played(input) == """
+    ann: ordered ann-1, burger at grill: patty=rare toppings=onion
+    grill: started ann-1: patty=rare
+    grill: started ann-1: toppings=onion
+    grill: finished ann-1
+    ann: served ann-1 from grill
+    ann: returned ann-1
+    bo: served ann-1 from grill
+    bo: returned ann-1
+    bo: changed ann-1: patty=well
+    Tickets at grill
+      ann-1, burger at grill, patty=well toppings=onion: remake
+        ann returned it: remake
+        bo returned it: update
+        bo asked for patty=well: update
+        plate at grill: wasted
+          started patty, seeing patty=rare toppings=onion
+          started toppings, seeing patty=rare toppings=onion
+          finished
+          served by ann
+          returned
+    As known at grill, oven
+      Queue at grill:
+        ann-1  burger  start patty=well
+      Queue at oven: none
+      Remakes required:
+        ann-1  burger  at grill, since ann returned it
+      Ready to serve: none
+      Served wrong: none
+      Tickets: waiting 0, cooking 0, ready 0, served 0, remake 1, cancelled 0
+      Changes: update 2, remake 1, waste 0
+      Spare dishes: 0
+      Wasted dishes: 1 (burger 1)
+
+    """
+}
+
+test "the first served of two good plates fills the order, and a return takes both" {
+  input = """
+    servers ann bo
+    stations grill oven
+    ann: order melt at grill cheese=swiss
+    sync
+    disconnect bo oven
+    grill: start ann-1
+    grill: finish ann-1
+    oven: start ann-1
+    oven: finish ann-1
+    sync
+    bo: serve ann-1
+    ann: serve ann-1
+    connect bo oven
+    sync
+    tickets ann
+    ann: return ann-1
+    sync
+    tickets ann
+    """
+  expect played(input) == """
+    ann: ordered ann-1, melt at grill: cheese=swiss
+    grill: started ann-1: cheese=swiss
+    grill: finished ann-1
+    oven: started ann-1: cheese=swiss
+    oven: finished ann-1
+    bo: served ann-1 from oven
+    ann: served ann-1 from grill
+    Tickets at ann
+      ann-1, melt at grill, cheese=swiss: served
+        plate at grill: spare
+          started cheese, seeing cheese=swiss
+          finished
+          served by ann
+        plate at oven: fills the order
+          started cheese, seeing cheese=swiss
+          finished
+          served by bo
+    ann: returned ann-1
+    Tickets at ann
+      ann-1, melt at grill, cheese=swiss: remake
+        ann returned it: remake
+        plate at grill: wasted
+          started cheese, seeing cheese=swiss
+          finished
+          served by ann
+          returned
+        plate at oven: wasted
+          started cheese, seeing cheese=swiss
+          finished
+          served by bo
+          returned
+    As known at grill, oven
+      Queue at grill:
+        ann-1  melt  start cheese=swiss
+      Queue at oven: none
+      Remakes required:
+        ann-1  melt  at grill, since ann returned it
+      Ready to serve: none
+      Served wrong: none
+      Tickets: waiting 0, cooking 0, ready 0, served 0, remake 1, cancelled 0
+      Changes: update 0, remake 1, waste 0
+      Spare dishes: 0
+      Wasted dishes: 2 (melt 2)
+
+    """
+}
+
+test "a return spoils only the plates that its handheld knew of" {
+  input = """
+    servers ann bo
+    stations grill oven
+    ann: order melt at grill cheese=swiss
+    sync
+    disconnect bo oven
+    grill: start ann-1
+    grill: finish ann-1
+    oven: start ann-1
+    oven: finish ann-1
+    sync
+    ann: serve ann-1
+    bo: serve ann-1
+    ann: return ann-1
+    connect bo oven
+    sync
+    tickets ann
+    """
+  expect played(input) == """
+    ann: ordered ann-1, melt at grill: cheese=swiss
+    grill: started ann-1: cheese=swiss
+    grill: finished ann-1
+    oven: started ann-1: cheese=swiss
+    oven: finished ann-1
+    ann: served ann-1 from grill
+    bo: served ann-1 from oven
+    ann: returned ann-1
+    Tickets at ann
+      ann-1, melt at grill, cheese=swiss: served
+        ann returned it: waste
+        plate at grill: wasted
+          started cheese, seeing cheese=swiss
+          finished
+          served by ann
+          returned
+        plate at oven: fills the order
+          started cheese, seeing cheese=swiss
+          finished
+          served by bo
+    As known at grill, oven
+      Queue at grill: none
+      Queue at oven: none
+      Remakes required: none
+      Ready to serve: none
+      Served wrong: none
+      Tickets: waiting 0, cooking 0, ready 0, served 1, remake 0, cancelled 0
+      Changes: update 0, remake 0, waste 1
+      Spare dishes: 0
+      Wasted dishes: 1 (melt 1)
+
+    """
+}
