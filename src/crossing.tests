@@ -1,8 +1,10 @@
 // Has two servers and three stations work on one dish while they seldom hear each other, so that
-// changes, undoings, cancellations, plates and binnings cross far more often than in a shift.
+// changes, undoings, cancellations, plates and binnings cross far more often than in a shift. With
+// guests, so do servings and returns.
 import random
 import ./checks { check_against_model }
 import ./event { Event }
+import ./fate
 import ./helpers { choices }
 import ./model { Outcome }
 import ./node { Action, Node }
@@ -11,14 +13,23 @@ import ./ticket { Order, Work }
 import ./version { Choices }
 import ./verdict
 
-// A change or a cancellation, with its handheld's clock and the others that its handheld had seen.
+// An amendment, with its handheld's clock and the others that its handheld had seen.
 type Asked { event: Event, clock: Stamp, seen: List<Event> }
 
 type Member { node: Node, heard: List<Event> = [], asked: List<Asked> = [], clock_error: Int = 0 }
 
 fn Member.hear(edit self, event: Event) {
+  served = @served_plate()
   @node.merge(event)
   @heard.push(event)
+  if served is not none and event.fact is :worked(_, _) { expect @served_plate() == served }
+}
+
+// The plate that fills the order, if that's served.
+fn Member.served_plate(self) -> Stamp? {
+  ticket = try @node.tickets.get("ann-1")
+  if ticket.status() != :served { return none }
+  ticket.plates[fate.of_plates(ticket).find(:fills_order) else panic("it's served")].begun
 }
 
 fn Member.attempt(edit self, action: Action, now: Int) {
@@ -32,13 +43,13 @@ fn Member.attempt(edit self, action: Action, now: Int) {
 }
 
 // The first two members are the servers.
-type Crew { members: List<Member>, rng: random.Rng, time: Int = 0 }
+type Crew { members: List<Member>, rng: random.Rng, has_guests: Bool, time: Int = 0 }
 
 // `order_time` is what Ann's clock says when she takes the order.
-fn Crew.new(seed: u64, order_time: Int = 0) -> Crew {
+fn Crew.new(seed: u64, has_guests: Bool, order_time: Int = 0) -> Crew {
   servers = ["ann", "bo"].map(name => Member { node: Node(name, :server) })
   stations = ["grill", "oven", "wok"].map(name => Member { node: Node(name, :station) })
-  var crew = Crew { members: servers + stations, rng: random.new(seed) }
+  var crew = Crew { members: servers + stations, rng: random.new(seed), has_guests }
   order = Order { dish: "burger", station: "grill", choices: choices("patty=a toppings=a") }
   crew.members[0].attempt(:order(order), order_time)
   for to in 1..5 { crew.tell(0, to) }
@@ -61,7 +72,7 @@ fn Crew.move(edit self) -> Size {
   now = @time + @rng.between(-3, 3)  // Clocks are a little wrong, so stamps often tie.
   server = @rng.below(2)
   station = 2 + @rng.below(3)
-  match @rng.below(100) {
+  match @rng.below(if @has_guests { 200 } else { 100 }) {
     0..=1 => @members[server].attempt(:cancel("ann-1"), now)
     2..=21 => {
       request = choices(changes[@rng.below(changes.size)])
@@ -72,11 +83,21 @@ fn Crew.move(edit self) -> Size {
       @tell(@rng.below(5), station)
       return station
     }
-    else => {
+    62..=99 => {
       work = [Work.start, :start, :finish, :bin, :bin][@rng.below(5)]
       @members[station].attempt(:work("ann-1", work), now)
       return station
     }
+    100..=129 => {
+      for work in [Work.bin, :start, :start, :finish] {
+        @members[station].attempt(:work("ann-1", work), now)
+      }
+
+      return station
+    }
+    130..=154 => @tell(station, server)
+    155..=184 => @members[server].attempt(:serve("ann-1"), now)
+    else => @members[server].attempt(:take_back("ann-1"), now)
   }
 
   server
@@ -88,8 +109,11 @@ fn Crew.settle(edit self) {
   for to in 1..5 { @tell(0, to) }
 }
 
-test "every verdict and every blame matches the model, however things cross" (seed: u64) {
-  var crew = Crew(seed)
+test "every verdict and every blame matches the model, however things cross" (
+  seed: u64,
+  has_guests: Bool,
+) {
+  var crew = Crew(seed, has_guests)
   for _ in 0..60 {
     at = crew.move()
     check_against_model(crew.members[at].node, crew.members[at].heard)
@@ -112,8 +136,11 @@ fn Member.had_begun(self, change: Stamp, request: Choices) -> Bool {
 }
 
 // The proofs only cover a change while its steps are still unstarted.
-test "a change that reached each cook before they began its steps stays an update" (seed: u64) {
-  var crew = Crew(seed)
+test "a change that reached each cook before they began its steps stays an update" (
+  seed: u64,
+  has_guests: Bool,
+) {
+  var crew = Crew(seed, has_guests)
   for _ in 0..6 {
     for _ in 0..10 { _ = crew.move() }
     var settled = copy crew
@@ -132,7 +159,7 @@ test "a change that reached each cook before they began its steps stays an updat
 test "these histories reach every reason for a verdict" {
   var reached = Set<Outcome>()
   for seed in 0..500 {
-    var crew = Crew(u64(seed))
+    var crew = Crew(u64(seed), has_guests: false)
     for _ in 0..30 { _ = crew.move() }
     crew.settle()
     check_against_model(crew.members[0].node, crew.members[0].heard)
@@ -140,6 +167,80 @@ test "these histories reach every reason for a verdict" {
   }
 
   expect Outcome.all.filter(outcome => not reached.has(outcome)).is_empty()
+}
+
+test "no guest is forgotten, and no cook is asked about a served plate" (seed: u64) {
+  var crew = Crew(seed, has_guests: true)
+  for _ in 0..12 {
+    for _ in 0..5 { _ = crew.move() }
+    var settled = copy crew
+    settled.settle()
+    ann = settled.members[0].node
+    ticket = ann.tickets["ann-1"]
+    expect ticket.status() is :served | :cancelled
+      or ann.ready_to_serve() == ["ann-1"]
+      or settled.members.any(member => not member.node.queue().is_empty())
+
+    // Whatever a cook is asked to do, doing it leaves the served plates as they were.
+    for edit member in settled.members {
+      task = member.node.queue().first() else continue
+      member.hear(member.node.propose(:work(task.ticket, task.work), settled.time))
+      after = member.node.tickets["ann-1"]
+      expect after.plates != ticket.plates
+      expect ticket.plates.all(plate => not plate.is_served() or after.plates.has(plate))
+    }
+  }
+}
+
+// The ways in which serving and returning can meet other news.
+type Crossing =
+  | served_twice
+  | two_good_plates
+  | served_wrong
+  | served_but_cancelled
+  | binned_as_served
+  | served_after_return
+  | return_is_update
+  | return_is_remake
+  | return_is_waste
+
+fn has_happened(crossing: Crossing, ticket: model.ModelTicket) -> Bool {
+  match crossing {
+    :served_twice => ticket.plates.any(plate => plate.servings.size > 1)
+    :two_good_plates =>
+      ticket.plates.count(plate => plate.is_on_table() and ticket.is_good(plate)) > 1
+    :served_wrong => ticket.status() == "remake" and ticket.plates.any(plate => plate.is_on_table())
+    :served_but_cancelled => ticket.is_cancelled and ticket.plates.any(plate => plate.is_on_table())
+    // A cook who made it and then binned it saw the dish four times.
+    :binned_as_served =>
+      ticket.plates.any(plate => not plate.servings.is_empty() and plate.seen.size == 4)
+    :served_after_return => ticket.plates.any(plate => {
+      plate.returns.first() is some(back) and plate.servings.any(serving => back < serving)
+    })
+    :return_is_update => has_return(ticket, "update")
+    :return_is_remake => has_return(ticket, "remake")
+    :return_is_waste => has_return(ticket, "waste")
+  }
+}
+
+fn has_return(ticket: model.ModelTicket, judged: Str) -> Bool {
+  any at, change in ticket.changes {
+    change.request is :take_back(_) and ticket.outcome(at).verdict == judged
+  }
+}
+
+test "the histories with guests reach every way for a serving to cross" {
+  var reached = Set<Crossing>()
+  for seed in 0..300 {
+    var crew = Crew(u64(seed), has_guests: true)
+    for _ in 0..60 { _ = crew.move() }
+    crew.settle()
+    check_against_model(crew.members[0].node, crew.members[0].heard)
+    ticket = model.replay(crew.members[0].heard, "ann-1")
+    reached.extend(Crossing.all.filter(crossing => has_happened(crossing, ticket)))
+  }
+
+  expect Crossing.all.filter(crossing => not reached.has(crossing)).is_empty()
 }
 
 // The order in which a member should apply the amendments that it has heard: by their handhelds'
@@ -176,9 +277,10 @@ const clock_errors: List<Int> = [0, 0, -1000, -10, 10, 1000]
 
 test "changes go by their own handhelds' clocks and what those had seen, whatever any clock says" (
   seed: u64,
+  has_guests: Bool,
 ) {
   var rng = random.stream(seed, 1)
-  var crew = Crew(seed, order_time: clock_errors[rng.below(clock_errors.size)])
+  var crew = Crew(seed, has_guests, order_time: clock_errors[rng.below(clock_errors.size)])
   for _ in 0..15 {
     crew.members[rng.below(5)].clock_error = clock_errors[rng.below(clock_errors.size)]
     for _ in 0..4 {
