@@ -20,7 +20,7 @@ data Simulation {
   loss: Loss = 20,      // the percentage of messages that are lost
   repeat: Percent = 5,  // the percentage of messages that are sent twice
   delay: Size = 3,      // how many ticks a message may be late
-  finish: Bool,         // cook on after the last order, until every queue is empty
+  finish: Bool,         // go on after the last order, until every dish is served or cancelled
   script: Bool,         // print the shift as a script for `run`, in place of the report
 }
 

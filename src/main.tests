@@ -147,14 +147,15 @@ test "a simulated shift depends only on its options, and ends with the stations 
     expect shift.exit_code == 0 and shift.stdout.contains("\nAs known at grill, fryer, salad\n")
     expect run_command("simulate --seed 3 --orders 10") == shift
     expect run_command("simulate --seed 4 --orders 10") != shift
-    expect run_command("simulate --orders 10 --finish").stdout.contains("waiting 0, cooking 0")
+    expect run_command("simulate --orders 10 --finish").stdout
+      .contains("waiting 0, cooking 0, ready 0")
     expect run_command("simulate --loss 100").exit_code == 2
   })
 }
 
-test "a shift's script plays to the same report" (seed: u64) with scenarios {
+test "a shift's script plays to the same report" (seed: u64, is_finished: Bool) with scenarios {
   with_tool(() => {
-    options = "--seed {seed} --orders 12 --loss 50"
+    options = "--seed {seed} --orders 12 --loss 50{if is_finished { " --finish" } else { "" }}"
     (_, some(report)) = run_command("simulate {options}").stdout.cut('\n') else panic("no report")
     played = run_command("run", input: run_command("simulate {options} --script").stdout)
     expect played.exit_code == 0

@@ -1,5 +1,5 @@
-// Makes up a shift from a seed: orders, changes of mind, cooks who follow their screens, dropouts
-// and crashes.
+// Makes up a shift from a seed: orders, changes of mind, cooks and servers who follow their
+// screens, returns, dropouts and crashes.
 import random
 import ./device { Outcome }
 import ./event { TicketId }
@@ -35,6 +35,8 @@ table Chance   | per_thousand: Int {
   order        | 90
   change       | 35
   cancel       | 6
+  serve        | 200
+  take_back    | 8
   work         | 650
   help_another | 15
   disconnect   | 10
@@ -44,13 +46,14 @@ table Chance   | per_thousand: Int {
 }
 
 // Guests change their minds about this many of the latest orders, and cooks help with the same
-// ones.
+// ones. Guests send back one of as many of the latest servings.
 const recent_orders = 6
 
 pub type Shift {
   pub readonly kitchen: Kitchen,
   pub readonly script: Script,  // All that has happened, which plays to the same kitchen.
   pub readonly orders: List<TicketId> = [],  // Those that were confirmed.
+  servings: List<TicketId> = [],
   rng: random.Rng,
 }
 
@@ -74,7 +77,7 @@ pub fn Shift.new(seed: u64, faults: Faults) -> Shift {
 pub fn Shift.take_orders(edit self, count: Size) {
   while @orders.size < count {
     for name in servers {
-      if @orders.size < count { @serve(name) }
+      if @orders.size < count { @wait_tables(name) }
     }
 
     for name in stations { @cook(name) }
@@ -90,9 +93,16 @@ pub fn Shift.recover(edit self) {
   @undergo(:sync)
 }
 
-// Recovers, and has the cooks work until every queue is empty.
+// Recovers, takes back what was served wrong, has the cooks work until every queue is empty, and
+// serves the dishes.
 pub fn Shift.finish(edit self) {
   @recover()
+  server = servers[0]
+  tickets = @running(server).tickets
+  wrong = tickets.keys().filter(id => tickets[id].is_served_wrong())
+  for id in wrong { _ = @act(server, :take_back(id)) }
+  @undergo(:sync)
+
   while stations.any(name => @next_task(name) is not none) {
     for name in stations {
       if @next_task(name) is some(action) { _ = @act(name, action) }
@@ -100,6 +110,9 @@ pub fn Shift.finish(edit self) {
 
     @undergo(:sync)
   }
+
+  for id in @running(server).ready_to_serve() { _ = @act(server, :serve(id)) }
+  @undergo(:sync)
 }
 
 fn Shift.act(edit self, name: Str, action: Action) -> Outcome {
@@ -116,6 +129,8 @@ fn Shift.happens(edit self, chance: Chance) -> Bool { @rng.below(1000) < chance.
 
 fn Shift.node(self, name: Str) -> read Node? { @kitchen.devices[name].node }
 
+fn Shift.running(self, name: Str) -> read Node { @node(name) else panic("the device is up") }
+
 fn Shift.pick_choice(edit self, step: Str) -> Text {
   @rng.choice(choices_at(step).words().list()) else panic("every step has choices")
 }
@@ -126,7 +141,7 @@ fn Shift.pick_recent(edit self, name: Str) -> TicketId? {
   if (try @node(name)).tickets.has(id) { id } else { none }
 }
 
-fn Shift.serve(edit self, name: Str) {
+fn Shift.wait_tables(edit self, name: Str) {
   if @node(name) is none { return }
   if @happens(:order) {
     dish = Dish.all[@rng.below(Dish.all.size)]
@@ -135,11 +150,15 @@ fn Shift.serve(edit self, name: Str) {
     order = Order { dish: dish.name, station: dish.station, choices }
     if @act(name, :order(order)) is :confirmed(event) { @orders.push(event.ticket) }
   } else if @happens(:change) and @pick_recent(name) is some(id) {
-    latest = (@node(name) else panic("it has just picked a ticket")).tickets[id].latest
+    latest = @running(name).tickets[id].latest
     step = latest[@rng.below(latest.size)].step
     _ = @act(name, :change(id, Map.of_pairs([(step, @pick_choice(step))])))
   } else if @happens(:cancel) and @pick_recent(name) is some(id) {
     _ = @act(name, :cancel(id))
+  } else if @happens(:take_back) and @rng.choice(@servings.last_items(recent_orders)) is some(id) {
+    _ = @act(name, :take_back(id))
+  } else if @happens(:serve) and @running(name).ready_to_serve().first() is some(id) {
+    if @act(name, :serve(id)) is :confirmed(_) { @servings.push(id) }
   }
 }
 

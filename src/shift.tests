@@ -3,7 +3,7 @@ import ./tally
 
 const bad_wireless = Faults { loss: 40, repeat: 20, delay: 5 }
 
-test "once the cooks have followed their queues, every order is ready or cancelled" (seed: u64) {
+test "a finished shift has every order served or cancelled, and nothing served wrong" (seed: u64) {
   var shift = Shift(seed, bad_wireless)
   shift.take_orders(12)
   shift.finish()
@@ -11,8 +11,34 @@ test "once the cooks have followed their queues, every order is ready or cancell
   for name in everyone {
     node = shift.node(name) else panic("every device has recovered")
     expect shift.orders.all(id => node.tickets.has(id))
-    expect node.tickets.all((_, ticket) => ticket.status() is :ready | :cancelled)
+    expect node.tickets.all((_, ticket) => ticket.status() is :served | :cancelled)
+    expect not node.tickets.any((_, ticket) => ticket.is_served_wrong())
+    expect node.queue().is_empty()
   }
+
+  check_reports(shift.kitchen)
+}
+
+// Few shifts end with a dish served wrong, so this looks for some that do.
+test "finishing takes back what was served wrong" {
+  var found = 0
+  for seed in 0..40 {
+    var shift = Shift(u64(seed), bad_wireless)
+    shift.take_orders(12)
+    var recovered = copy shift
+    recovered.recover()
+    shift.finish()
+    for id, ticket in recovered.running("bo").tickets {
+      for plate in ticket.plates {
+        if not plate.is_with_guest() or ticket.status() == :served { continue }
+        found += 1
+        plates = shift.running("bo").tickets[id].plates
+        expect plates.any(other => other.begun == plate.begun and other.is_returned)
+      }
+    }
+  }
+
+  expect found > 0
 }
 
 test "a shift has every kind of trouble, and every verdict" {
@@ -21,6 +47,9 @@ test "a shift has every kind of trouble, and every verdict" {
   shift.recover()
   totals = tally.of_tickets((shift.node("ann") else panic("it has recovered")).tickets)
   expect totals.verdicts.size == 3 and not totals.spare.is_empty()
+  tickets = shift.running("ann").tickets
+  expect tickets.any((_, ticket) => ticket.status() == :served)
+  expect tickets.any((_, ticket) => ticket.plates.any(plate => plate.is_returned))
   commands = shift.script.commands
   expect commands.any(command => command is :incident(:disconnect(_)))
   expect commands.any(command => command is :incident(:crash(_)))

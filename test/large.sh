@@ -4,7 +4,8 @@ set -eu
 
 "$PROGRAM" simulate --orders 1000 --loss 40 --finish > report
 grep -q '^As known at grill, fryer, salad$' report
-grep -q 'Tickets: waiting 0, cooking 0, ready [0-9]*, served 0, remake 0,' report
+grep -q 'Tickets: waiting 0, cooking 0, ready 0, served [0-9]*, remake 0,' report
+grep -q 'Served wrong: none' report
 
 # The shift's script has to play to the same report.
 "$PROGRAM" simulate --orders 1000 --loss 40 --finish --script | "$PROGRAM" run > played
