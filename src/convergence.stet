@@ -3,12 +3,15 @@
 import ./plate { Plate }
 import ./revision { original }
 import ./stamp { Stamp }
-import ./ticket { Amendment, Ticket, Work, is_moved_on }
+import ./ticket {
+  Amendment, Ticket, Work, is_moved_on, is_taken_back, is_taken_out, names_served_plates,
+}
 import ./version { Version }
 
 spec fn can_amend(ticket: Ticket, amendment: Amendment) -> Bool {
   ticket.placed < amendment.stamp
     and original < amendment.revision
+    and names_served_plates(amendment, ticket.plates)
     and every other in ticket.amendments { other.revision != amendment.revision }
 }
 
@@ -26,7 +29,10 @@ pub data Progress { work: Work, saw: Version, stamp: Stamp }
 spec fn can_record(ticket: Ticket, progress: Progress) -> Bool {
   if progress.saw.size != ticket.latest.size { return false }
   if any plate in ticket.plates { plate.begun == progress.stamp } { return false }
-  at = ticket.plate_at(progress.stamp.node) else return progress.work == :start
+  at = ticket.plate_at(progress.stamp.node)
+    else return progress.work == :start
+      or (progress.work == :bin and ticket.was_served_from(progress.stamp.node))
+
   match progress.work {
     :start => ticket.plates[at].steps.size < ticket.latest.size
     :finish => ticket.plates[at].steps.size == ticket.latest.size
@@ -43,7 +49,7 @@ fn worked(take ticket: Ticket, progress: Progress) -> Ticket {
   ticket
 }
 
-// Two changes, two cancellations, or one of each.
+// Any two changes, cancellations or returns.
 pub proof fn amendments_merge_in_either_order(ticket: Ticket, one: Amendment, other: Amendment) {
   require can_amend(ticket, one) and can_amend(ticket, other) and one.revision != other.revision
 
@@ -52,17 +58,15 @@ pub proof fn amendments_merge_in_either_order(ticket: Ticket, one: Amendment, ot
   a = amended(amended(ticket, one), other)
   b = amended(amended(ticket, other), one)
 
-  // Both have the same amendments, sorted by revision, with no ties.
   prove is_permutation(a.amendments, ticket.amendments + [one] + [other])
   prove is_permutation(b.amendments, ticket.amendments + [other] + [one])
-  prove is_permutation(a.amendments, b.amendments)
-  same_members_sorted(a.amendments, b.amendments, (x, y) => x.revision < y.revision)
+  same_amendments(a, b)
   if one.request is :change(ours) and other.request is :change(theirs) {
     version.changes_merge_in_either_order(ticket.latest, ours, one.revision, theirs, other.revision)
   }
 }
 
-// A change or a cancellation, against a start, a finish or a binning.
+// A change, a cancellation or a return, against a start, a finish or a binning.
 pub proof fn amendment_and_work_merge_in_either_order(
   ticket: Ticket,
   amendment: Amendment,
@@ -71,6 +75,71 @@ pub proof fn amendment_and_work_merge_in_either_order(
   require can_amend(ticket, amendment) and can_record(ticket, progress)
 
   claim worked(amended(ticket, amendment), progress) == amended(worked(ticket, progress), amendment)
+
+  a = worked(amended(ticket, amendment), progress)
+  b = amended(worked(ticket, progress), amendment)
+  same_amendments(a, b)
+  if amendment.request is :take_back(_) {
+    returns_leave_the_work_alone(ticket, amendment, progress)
+  }
+}
+
+proof fn same_amendments(a: Ticket, b: Ticket) {
+  require is_permutation(a.amendments, b.amendments)
+
+  claim a.amendments == b.amendments
+
+  // Both are sorted by revision, with no ties.
+  same_members_sorted(a.amendments, b.amendments, (x, y) => x.revision < y.revision)
+}
+
+proof fn plates_after_amendment(ticket: Ticket, amendment: Amendment) {
+  require can_amend(ticket, amendment)
+
+  claim every plate: Plate {
+    amended(ticket, amendment).plates.has(plate) == any was in ticket.plates {
+      if amendment.takes_back(was) { is_taken_back(was, plate) } else { plate == was }
+    }
+  }
+}
+
+// A return names only served plates, and work touches none of those.
+proof fn returns_leave_the_work_alone(ticket: Ticket, amendment: Amendment, progress: Progress) {
+  require can_amend(ticket, amendment) and can_record(ticket, progress)
+
+  claim worked(amended(ticket, amendment), progress).plates
+    == amended(worked(ticket, progress), amendment).plates
+
+  returned = amended(ticket, amendment)
+  cooked = worked(ticket, progress)
+  a = worked(returned, progress)
+  b = amended(cooked, amendment)
+  prove returned.plate_at(progress.stamp.node) == ticket.plate_at(progress.stamp.node)
+  prove every plate in ticket.plates {
+    if amendment.takes_back(plate) { plate.is_served() }
+  }
+
+  prove every plate: Plate {
+    is_left(returned, progress, plate) == is_left(ticket, progress, plate)
+  }
+
+  prove every plate: Plate {
+    if is_left(ticket, progress, plate) { not amendment.takes_back(plate) }
+  }
+
+  plates_after(ticket, progress)
+  plates_after(returned, progress)
+  plates_after_amendment(ticket, amendment)
+  plates_after_amendment(cooked, amendment)
+  prove every plate in a.plates { b.plates.has(plate) } by {
+    cases is_left(ticket, progress, plate)
+  }
+
+  prove every plate in b.plates { a.plates.has(plate) } by {
+    cases is_left(ticket, progress, plate)
+  }
+
+  same_plates(a, b)
 }
 
 // One station's work always arrives in order, so only different stations' work can cross.
@@ -100,7 +169,7 @@ proof fn same_plates(a: Ticket, b: Ticket) {
 // The plate that some work leaves on its station's counter or in its bin.
 spec fn is_left(ticket: Ticket, progress: Progress, plate: Plate) -> Bool {
   Progress { work, saw, stamp } = progress
-  at = ticket.plate_at(stamp.node) else return plate == Plate(saw, stamp)
+  at = ticket.plate_at(stamp.node) else return work == :start and plate == Plate(saw, stamp)
   is_moved_on(ticket.plates[at], plate, work, saw, stamp)
 }
 
@@ -110,8 +179,7 @@ proof fn plates_after(ticket: Ticket, progress: Progress) {
   claim every plate: Plate {
     worked(ticket, progress).plates.has(plate)
       == (is_left(ticket, progress, plate)
-        or (ticket.plates.has(plate)
-          and (plate.station != progress.stamp.node or plate.binned is not none)))
+        or (ticket.plates.has(plate) and not plate.is_at(progress.stamp.node)))
   }
 }
 
@@ -139,4 +207,75 @@ proof fn plates_are_in_both(ticket: Ticket, one: Progress, other: Progress) {
   plates_after(ticket, other)
   plates_after(worked(ticket, one), other)
   plates_after(worked(ticket, other), one)
+}
+
+// A serving, as `Ticket.serve` takes it.
+pub data Serving { plate: Stamp, stamp: Stamp }
+
+spec fn can_serve(ticket: Ticket, serving: Serving) -> Bool {
+  any plate in ticket.plates { plate.begun == serving.plate and plate.is_finished() }
+}
+
+fn served(take ticket: Ticket, serving: Serving) -> Ticket {
+  proved require can_serve(ticket, serving)
+  claim never panics
+
+  ticket.serve(serving.plate, serving.stamp)  // allow(slow-guard): only proofs call this.
+  ticket
+}
+
+// Of one plate or of two.
+pub proof fn servings_merge_in_either_order(ticket: Ticket, one: Serving, other: Serving) {
+  require can_serve(ticket, one) and can_serve(ticket, other)
+
+  claim served(served(ticket, one), other) == served(served(ticket, other), one)
+}
+
+pub proof fn serving_and_amendment_merge_in_either_order(
+  ticket: Ticket,
+  serving: Serving,
+  amendment: Amendment,
+) {
+  require can_serve(ticket, serving) and can_amend(ticket, amendment)
+
+  claim amended(served(ticket, serving), amendment) == served(amended(ticket, amendment), serving)
+
+  a = amended(served(ticket, serving), amendment)
+  b = served(amended(ticket, amendment), serving)
+  same_amendments(a, b)
+  prove every at, plate in a.plates { plate == b.plates[at] }
+}
+
+// This covers a bin of the plate that's served. `cook.refusal` lets no plate be finished twice.
+pub proof fn serving_and_work_merge_in_either_order(
+  ticket: Ticket,
+  serving: Serving,
+  progress: Progress,
+) {
+  require can_serve(ticket, serving) and can_record(ticket, progress)
+  require if progress.work == :finish and ticket.plate_at(progress.stamp.node) is some(at) {
+    not ticket.plates[at].is_finished()
+  }
+
+  claim worked(served(ticket, serving), progress) == served(worked(ticket, progress), serving)
+
+  plates_after(ticket, progress)
+  plates_after(served(ticket, serving), progress)
+  plates_after_serving(ticket, serving)
+  plates_after_serving(worked(ticket, progress), serving)
+  same_plates(worked(served(ticket, serving), progress), served(worked(ticket, progress), serving))
+}
+
+proof fn plates_after_serving(ticket: Ticket, serving: Serving) {
+  require can_serve(ticket, serving)
+
+  claim every plate: Plate {
+    served(ticket, serving).plates.has(plate) == any was in ticket.plates {
+      if was.begun == serving.plate {
+        is_taken_out(was, plate, serving.stamp)
+      } else {
+        plate == was
+      }
+    }
+  }
 }

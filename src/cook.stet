@@ -24,6 +24,11 @@ pub fn refusal(ticket: Ticket, station: Str, work: Work) -> Refusal? {
     (work == :bin) == not ticket.can_use(ticket.plates[at])
   }
 
+  // No plate is finished twice.
+  claim if result is none and work is :finish {
+    ticket.plate_at(station) is some(at) and not ticket.plates[at].is_finished()
+  }
+
   // Any station may take on an open dish, and carry on with a good plate, even if it's a spare. It
   // finishes one only after the last step.
   claim if ticket.status() is not :ready | :served | :cancelled
