@@ -1,5 +1,6 @@
 // Proves that if a ticket could take either of two pieces of news, it can take both, and is the
-// same whichever comes first. Nothing here is run.
+// same whichever comes first, and that cooking leaves a served order alone. Nothing here is run.
+import ./fate
 import ./plate { Plate }
 import ./revision { original }
 import ./stamp { Stamp }
@@ -278,4 +279,16 @@ proof fn plates_after_serving(ticket: Ticket, serving: Serving) {
       }
     }
   }
+}
+
+// However late the news is, and even if it's that the plate was binned or another finished first.
+pub proof fn cooking_leaves_a_served_order_alone(ticket: Ticket, progress: Progress) {
+  require can_record(ticket, progress) and ticket.status() == :served
+
+  claim worked(ticket, progress).status() == :served
+  claim fate.lead(ticket) is some(was)
+    and fate.lead(worked(ticket, progress)) is some(now)
+    and worked(ticket, progress).plates[now] == ticket.plates[was]
+
+  plates_after(ticket, progress)
 }

@@ -24,6 +24,16 @@ pub fn lead(ticket: Ticket) -> Size? {
       and ticket.plates[at].is_served() == (ticket.status() == :served)
   }
 
+  // Of the good plates that the guest has, it's the first that was served.
+  claim every other in ticket.plates {
+    if ticket.can_use(other) and other.served is some(theirs) {
+      result is some(at)
+        and ticket.plates[at].served is some(ours)
+        and ours <= theirs
+        and (ours < theirs or ticket.plates[at].begun <= other.begun)
+    }
+  }
+
   at = try ticket.plates.find_min_by(plate => (not ticket.can_use(plate), rank(plate)))
   if ticket.can_use(ticket.plates[at]) { at } else { none }
 }
@@ -40,6 +50,10 @@ pub fn of_plates(ticket: Ticket) -> List<Fate> {
 
   claim every at, plate in ticket.plates {
     if is_right(ticket, plate) { result[at] is :fills_order | :spare }
+  }
+
+  claim every at, fate in result {
+    if fate == :fills_order { lead(ticket) == at }
   }
 
   // The guest never gets a wrong dish, and food that could be used is never written off.

@@ -273,6 +273,10 @@ pub fn Ticket.status(self) -> Status {
 
 // Whether the guest has a plate, and none that they still want.
 pub fn Ticket.is_served_wrong(self) -> Bool {
+  claim result
+    == ((any plate in @plates { plate.served is not none and not plate.is_returned })
+      and every plate in @plates { plate.served is none or not is_right(self, plate) })
+
   @plates.any(plate => plate.is_with_guest()) and @status() != :served
 }
 
