@@ -265,10 +265,13 @@ pub fn Ticket.status(self) -> Status {
   claim (result is :cooking | :ready | :served) == any plate in @plates { @can_use(plate) }
 
   if @is_cancelled { return :cancelled }
-  if @plates.any(plate => plate.is_served() and @can_use(plate)) { return :served }
-  if @plates.any(plate => @can_use(plate) and plate.is_finished()) { return :ready }
-  if @plates.any(plate => @can_use(plate)) { return :cooking }
-  if @plates.is_empty() { :waiting } else { :remake }
+  first = @plates.find_where(plate => @can_use(plate))
+    else return if @plates.is_empty() { :waiting } else { :remake }
+
+  // This runs on every merge, so it passes over the plates of earlier attempts just once.
+  rest = @plates[first..]
+  if rest.any(plate => plate.is_served() and @can_use(plate)) { return :served }
+  if rest.any(plate => plate.is_finished() and @can_use(plate)) { :ready } else { :cooking }
 }
 
 // Whether the guest has a plate, and none that they still want.
