@@ -1,6 +1,6 @@
 # kitchen
 
-Servers' handhelds and kitchen screens each hold a copy of the tickets, and merge order changes with cooking progress. Each change turns out to be an **update** (no food lost), a **remake** (food lost, and made again) or **waste** (food lost, and not needed again). This program runs those nodes on a simulated wireless network, with dropouts and crashes, and shows each station's queue, the remakes required and a tally of wasted dishes.
+Servers' handhelds and kitchen screens each hold a copy of the tickets, and merge order changes with cooking progress. Each change turns out to be an **update** (no food lost), a **remake** (food lost, and made again) or **waste** (food lost, and not needed again). This program runs those nodes on a simulated wireless network, with dropouts and crashes, and shows each station's queue, the remakes required, the dishes that are ready or were served wrong, and a tally of wasted dishes.
 
     stet build                             # writes tmp/main
     tmp/main run examples/toppings.txt     # toppings change while a cook is disconnected
@@ -16,7 +16,9 @@ The first example ends like this:
         ann-2  burger  start toppings=none
       Remakes required:
         ann-1  burger  at grill, since ann asked for toppings=pickles
-      Tickets: waiting 0, cooking 1, ready 0, remake 1, cancelled 0
+      Ready to serve: none
+      Served wrong: none
+      Tickets: waiting 0, cooking 1, ready 0, served 0, remake 1, cancelled 0
       Changes: update 1, remake 1, waste 0
       Spare dishes: 0
       Wasted dishes: 1 (burger 1)
@@ -33,6 +35,8 @@ A script has a command on each line, and `#` begins a comment, even inside a wor
 | `bo: change ann-1 toppings=none`, `bo: cancel ann-1` | Changes some steps, or cancels the dish. |
 | `grill: start ann-1` | Starts the dish's next step, as that screen shows it. |
 | `grill: finish ann-1`, `grill: bin ann-1` | Finishes the dish, or throws away a spoiled plate. |
+| `ann: serve ann-1` | Takes the guest the plate that fills the order, if that handheld shows the dish as ready. The ticket is then closed while the guest has a good plate. |
+| `ann: return ann-1` | Takes back every plate that the handheld knows the guest has. It counts as a change that spoils those plates. |
 | `wait 5` | Runs the network for 5 ticks. With no faults, news takes 2. |
 | `sync` | Runs it until the devices that can hear each other agree. |
 | `wireless loss=30 repeat=10 delay=3` | Loses 30% of messages (99 at most), repeats 10%, and delays each by up to 3 ticks. What's left out is 0. |
@@ -53,17 +57,20 @@ In src/, `revision`, `version`, `plate`, `ticket`, `fate`, `verdict` and `cook` 
 Proved, for any one node's copy of a ticket:
 - Its latest instruction for each step is from the last change that names that step, or else from the order. A cancellation leaves the instructions alone, and the dish is cancelled exactly when one is listed.
 - A change comes after those that its handheld had seen on that ticket. Unless one of those holds it back, it comes before any with a later clock.
-- A dish is ready exactly when it isn't cancelled, and a finished plate that isn't in the bin has every step made to those instructions.
+- A dish is ready or served exactly when it isn't cancelled, and a finished plate that's neither binned nor returned has every step made to those instructions. It's served exactly when such a plate has been served.
+- A serving changes only its own plate, which leaves any bin and counts under its earliest serving. A plate is returned exactly when a listed return names it.
 - A change to steps that no plate has started leaves the ticket's status as it was, and is judged an update while they're unstarted. It spoils no plate that hasn't reached those steps.
-- A ready dish has exactly one plate that fills the order. That's the first right plate to be finished, and every other right one is spare.
-- Which change each plate is blamed on, and whether that's a remake or waste, follow the rules in NOTES.md. A change is an update unless it's blamed for a plate that can't be used, a cancellation is never a remake, and nothing is a remake while the first plate can still be used.
-- A dish that's neither ready nor cancelled gives one station a task, which the cooking rules allow. No second station is asked to cook it, but any may take it on. A cook is told to bin a plate exactly when it can't be used.
-- If it could take either of two pieces of news, it can take both, and the whole ticket is the same in either order. Each may be a change, a cancellation or a cook's work, so long as they aren't the same station's work.
+- A ready or served dish has exactly one plate that fills the order. That's the first right plate to be served, or else the first to be finished, and every other right one is spare. No news of cooking changes which plate fills a served order.
+- Which change or return each plate is blamed on, and whether that's a remake or waste, follow the rules in NOTES.md. A change is an update unless it's blamed for a plate that can't be used, a cancellation is never a remake, and nothing is a remake while the first plate can still be used.
+- A dish that isn't ready, served or cancelled gives one station a task, which the cooking rules allow. No second station is asked to cook it, but any may take it on. A cook is told to bin a plate exactly when it's on their counter and can't be used, and no task is for a served plate.
+- If it could take either of two pieces of news, it can take both, and the whole ticket is the same in either order. Each may be a change, a cancellation, a serving, a return or a cook's work, so long as they aren't the same station's work. That leaves out a serving that crosses a second finish of one plate, which the cooking rules never allow.
 
 Proved, for any one device:
 - Its queue has each of its tickets' tasks once, oldest order first, and nothing else. So a station's queue has every open order that its own copy makes it responsible for.
+- Its list of dishes to serve has each ready dish once, oldest order first, and nothing else.
+- It serves only a ready dish, with the plate that fills the order. Its return names just the plates that it knows the guest has. It allows no change, cancellation, start or finish on a served ticket.
 - While it's running, all that it knows is a replay of its disk, so a restart that finishes gives back what it had. The disk never loses anything.
-- It has a ticket for each order on its disk and no other, and each lists just the changes and cancellations that the disk has for it.
+- It has a ticket for each order on its disk and no other, and each lists just the changes, cancellations and returns that the disk has for it.
 - It calls out the counts of what's on its disk, and answers with just the events there that the caller lacks. If it's still up after hearing news, it has saved all of it.
 - Unless it's down or the power fails, it confirms every action that the rules allow. What's confirmed is on its disk, records what was asked, and sorts after all that it had heard. A cooking step records the version on its screen.
 
@@ -71,11 +78,12 @@ The proofs stop at one device, and at two pieces of news. Apart from the queue a
 
 Only tested, mostly against a plain model under loss, repeats, reordering, splits, crashes and wrong clocks:
 - Every event reaches every node once, after its causes. Nodes with the same events have the same tickets, and so pick the same plate and the same station.
-- A ticket's plates are the cooking that's on the disk, every wasted plate is blamed on something, and a restart never panics.
+- A ticket's plates are the cooking and the servings that are on the disk, every wasted plate is blamed on something, and a restart never panics.
 - A change that reached each cook before they began its steps stays an update once they're cooked. One that leaves no usable plate isn't called waste until one of them is usable again.
-- Which unfinished plate leads, and the tallies.
+- Which unfinished plate leads, where a ready dish is said to be, the rows of "Served wrong", and the tallies.
+- `simulate --finish` leaves every ticket served or cancelled, with nothing served wrong.
 - The words of the stations' report and of a device's tickets, which are compared with the model line by line. Their columns, scripts and exit codes are tested by examples.
 
-Checked at run time, by a panic: each node's events arrive without gaps or repeats, an order never replaces a ticket, a change comes after its order, and a plate is finished only after its last step. Nodes trust each other, and the disk is a simulated list of whole events.
+Checked at run time, by a panic: each node's events arrive without gaps or repeats, an order never replaces a ticket, a change comes after its order, a plate is finished only after its last step, and it's served only once finished and returned only once served. Nodes trust each other, and the disk is a simulated list of whole events.
 
-Nothing is ever forgotten, and a restart replays the whole disk. So a shift of 1,000 orders takes about half a second and 60 MB, but one of 10,000 takes 20 seconds and 600 MB. Each call is answered with all that the caller lacks, so long delays cost too: 1,000 orders with `--delay 1000` take 20 seconds and over 2 GB.
+Nothing is ever forgotten, and a restart replays the whole disk. So a shift of 1,000 orders takes under a second and 60 MB, but one of 10,000 takes 30 seconds and 650 MB. Each call is answered with all that the caller lacks, so long delays cost too: 1,000 orders with `--delay 1000` take 25 seconds and over 2 GB.
