@@ -89,6 +89,10 @@ fn blame(ticket: Ticket, spoilers: [Size?], plate: Plate) -> Size? {
   own = try spoiler(ticket, plate)
   var first = own
   for at in reverse 0..own {
+    invariant at <= first <= own and (first == own or costs_a_plate(ticket, first))
+    invariant every between in at..own { is_wrong_after(ticket, between, plate) }
+    invariant every passed in at..first { not costs_a_plate(ticket, passed) }
+
     if not was_wrong(ticket, plate, at) { break }
     if spoilers.has(at) { first = at }
   }
