@@ -1,16 +1,18 @@
 # Notes
 
 ## Open questions about the spec
-- **Should the message for an unknown action name `serve` and `return`?** It lists only the older actions, since scripts without the new ones have to behave as before. A `serve` or a `return` with the wrong words gets a message of its own.
+- **Should a drop that crossed a serving of the same plate count?** The ticket for `drop` says that a dropped plate is wasted for good, and that its guest is back in a queue. But a drop is news of cooking, so rule 7 doesn't let it take a plate from a served order. Rule 7 is kept: that drop counts for nothing, as such a bin does, and a server can `return` the plate. This goes for any served plate, since one that's wrong or spare may yet come to fill the order.
 
 ## Rules that must always hold
-1. A dish is shown as ready or served only if exactly one plate fills its order, with every step made to the latest instructions that the node knows, and never returned.
+1. A dish is shown as ready or served only if exactly one plate fills its order, with every step made to the latest instructions that the node knows, and never returned or dropped.
 2. A change that affects only unstarted steps never causes a remake.
 3. When two stations make the same dish, exactly one fills the order and the other is recorded as spare.
 4. No guest is forgotten: in each node's copy, every ticket is served, cancelled, ready to serve or in a station's queue.
 5. Nothing that a handheld or a screen has confirmed, shown or passed on is lost or counted twice, whatever the wireless does and whoever crashes.
 6. Nodes that have heard the same things show the same tickets, lists and waste, in whatever order they heard them.
 7. No cook is asked to bin or work on a plate that's known to be served, and news of cooking alone never changes which plate fills a served order.
+8. A drop never changes what the guest asked for, or loses any plate but that station's.
+9. A guest whose only good plate was dropped is back in a station's queue.
 
 ## Other rules
 The owner has decided these:
@@ -20,13 +22,17 @@ The owner has decided these:
 - An order stays with a station that's down or cut off, and is in no other queue. Another cook may take it on, but no screen asks them to.
 - Naming a step changes it, even to the choice that the handheld already shows. So it can override a change that crossed it, and cause a remake.
 - A wrong clock is trusted. Of two changes that cross, one from a slow handheld loses. Once any clock has been fast, orders, cooking and servings that cross go by how much each device had heard and done, until the other clocks catch up. That can reorder a queue, and decide which plate is spare or whether a change is a remake or waste. It never makes a wrong dish ready.
+- A cook may drop the plate on their counter, finished or not, spare or not. It's wasted for good and needs no bin. If the screen shows it as spoiled, the drop is just a bin.
+- A drop isn't listed or counted as a change. Changes, cancellations and returns are judged as if the dropped plate had never been made.
+- "Remakes required" names the latest drop, unless the change or return that it would otherwise name came later, ordered as cooking is.
+- The message for an unknown action names every action, and a `drop` with the wrong words gets it too.
 
 And the rest:
 - Changes to different steps are all kept. Of two changes to one step, one made after seeing the other wins. Otherwise the later by its handheld's clock does, and then the later name. The one exception is that a change counts as later than every change to that ticket which its handheld had seen, even if their clocks were ahead of its own. Screens' clocks and other tickets play no part.
 - A change can't add or remove a step. Leaving something off is a choice, such as `cheese=none`.
-- A cancellation is final, and beats any change, cooking or serving that crosses it.
+- A cancellation is final, and beats any change, cooking or serving that crosses it. It spoils every plate, so a cook who has heard of it and drops one has binned it.
 - One wrong step spoils the whole plate, and its cook has to bin it before starting again, unless it has been served. A good plate can't be binned.
-- Undoing a change saves a spoiled plate, unless it has been binned or returned.
+- Undoing a change saves a spoiled plate, unless it has been binned, dropped or returned.
 - A spoiled plate counts as wasted at once, whether or not it's finished or binned. Spares are counted apart, and become waste if the dish is then changed or cancelled.
 - Any station may take on a dish that isn't ready or served. A new order or a remake is queued at the station that the order names.
 - Until the guest has a good plate, the one that was finished first fills the order. Until one is, the one with the most steps leads, and then the oldest. The others are spare even if unfinished. They leave their queues, but their cooks may carry on until the dish is ready.
@@ -34,7 +40,7 @@ And the rest:
 - A change that spoils a plate is waste and not a remake if an earlier plate can carry on: one that was begun before the change, or before every plate that it spoiled. It's also waste if the dish is cancelled and no plate outlasted the change. A remake counts even if its cook began it without hearing of the cancellation. Cancelling a dish that nobody has started is an update.
 - A ticket is served while the guest has a good plate, and then can't be changed, cancelled, started or finished. A spoiled plate at a station still has to be binned.
 - Of the good plates with the guest, the first served fills the order. A plate that's served twice counts once, under the earlier server. Crossing servings are ordered as cooking is.
-- A served plate has left its station for good, so its cook may start a remake at once. A bin that crossed the serving counts for nothing.
+- A served plate has left its station for good, so its cook may start a remake at once. A bin or a drop that crossed the serving counts for nothing.
 - A change or a cancellation that crossed a serving applies, and is judged as any other. Undoing the change makes the ticket served again.
 - A return takes back every plate that its handheld knows the guest has, right or wrong, even after a cancellation. Each is wasted for good, even if a crossing serving names it.
 - A return is ordered, judged and counted as a change that spoils just those plates. So returning a plate that an earlier change spoiled is an update, unless that change is later undone.
