@@ -32,12 +32,12 @@ spec fn can_record(ticket: Ticket, progress: Progress) -> Bool {
   if any plate in ticket.plates { plate.begun == progress.stamp } { return false }
   at = ticket.plate_at(progress.stamp.node)
     else return progress.work == :start
-      or (progress.work == :bin and ticket.was_served_from(progress.stamp.node))
+      or (progress.work is :bin | :drop and ticket.was_served_from(progress.stamp.node))
 
   match progress.work {
     :start => ticket.plates[at].steps.size < ticket.latest.size
     :finish => ticket.plates[at].steps.size == ticket.latest.size
-    :bin => true
+    :bin | :drop => true
   }
 }
 
@@ -67,7 +67,7 @@ pub proof fn amendments_merge_in_either_order(ticket: Ticket, one: Amendment, ot
   }
 }
 
-// A change, a cancellation or a return, against a start, a finish or a binning.
+// A change, a cancellation or a return, against a start, a finish, a binning or a drop.
 pub proof fn amendment_and_work_merge_in_either_order(
   ticket: Ticket,
   amendment: Amendment,
@@ -167,7 +167,7 @@ proof fn same_plates(a: Ticket, b: Ticket) {
   same_members_sorted(a.plates, b.plates, (x, y) => x.begun < y.begun)
 }
 
-// The plate that some work leaves on its station's counter or in its bin.
+// The plate that some work leaves on its station's counter, in its bin or on the floor.
 spec fn is_left(ticket: Ticket, progress: Progress, plate: Plate) -> Bool {
   Progress { work, saw, stamp } = progress
   at = ticket.plate_at(stamp.node) else return work == :start and plate == Plate(saw, stamp)
@@ -247,7 +247,8 @@ pub proof fn serving_and_amendment_merge_in_either_order(
   prove every at, plate in a.plates { plate == b.plates[at] }
 }
 
-// This covers a bin of the plate that's served. `cook.refusal` lets no plate be finished twice.
+// This covers a bin or a drop of the plate that's served. `cook.refusal` lets no plate be finished
+// twice.
 pub proof fn serving_and_work_merge_in_either_order(
   ticket: Ticket,
   serving: Serving,
@@ -281,7 +282,8 @@ proof fn plates_after_serving(ticket: Ticket, serving: Serving) {
   }
 }
 
-// However late the news is, and even if it's that the plate was binned or another finished first.
+// However late the news is, and even if it's that the plate was binned or dropped, or that another
+// finished first.
 pub proof fn cooking_leaves_a_served_order_alone(ticket: Ticket, progress: Progress) {
   require can_record(ticket, progress) and ticket.status() == :served
 

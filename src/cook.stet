@@ -16,12 +16,17 @@ pub table Refusal | message: Str {
 // Any station may take on a dish that isn't ready, since the one that has it may be down for good.
 pub fn refusal(ticket: Ticket, station: Str, work: Work) -> Refusal? {
   // Nobody cooks on for a guest who has cancelled or whose dish is done, or bins good food.
-  claim if result is none and work is not :bin {
+  claim if result is none and work is :start | :finish {
     ticket.status() is not :ready | :served | :cancelled
   }
 
-  claim if result is none and ticket.plate_at(station) is some(at) {
+  claim if result is none and work is not :drop and ticket.plate_at(station) is some(at) {
     (work == :bin) == not ticket.can_use(ticket.plates[at])
+  }
+
+  // An accident can happen to any plate on the counter.
+  claim if work is :drop {
+    result == if ticket.plate_at(station) is none { :no_plate } else { none }
   }
 
   // No plate is finished twice.
@@ -38,13 +43,13 @@ pub fn refusal(ticket: Ticket, station: Str, work: Work) -> Refusal? {
 
   claim if ticket.status() is not :ready | :served | :cancelled
       and ticket.plate_at(station) is some(at) {
-    if ticket.can_use(ticket.plates[at]) and work is not :bin {
+    if ticket.can_use(ticket.plates[at]) and work is :start | :finish {
       (result is none)
         == ((work == :finish) == (ticket.plates[at].steps.size == ticket.latest.size))
     }
   }
 
-  if work is not :bin {
+  if work is :start | :finish {
     match ticket.status() {
       :cancelled => return :cancelled
       :served => return :already_served
@@ -56,7 +61,7 @@ pub fn refusal(ticket: Ticket, station: Str, work: Work) -> Refusal? {
   at = ticket.plate_at(station) else return if work is :start { none } else { :no_plate }
   plate = ticket.plates[at]
   if not ticket.can_use(plate) {
-    return if work is :bin { none } else { :spoiled }
+    return if work is :bin | :drop { none } else { :spoiled }
   }
 
   has_steps_left = plate.steps.size < ticket.latest.size
@@ -64,6 +69,7 @@ pub fn refusal(ticket: Ticket, station: Str, work: Work) -> Refusal? {
     :start => if has_steps_left { none } else { :no_step_left }
     :finish => if has_steps_left { :steps_left } else { none }
     :bin => :still_good
+    :drop => none
   }
 }
 
@@ -87,7 +93,7 @@ pub fn task(ticket: Ticket, station: Str) -> Work? {
   }
 
   claim if result is some(:start | :finish) { station == responsible(ticket) }
-  claim if result is some(work) { refusal(ticket, station, work) is none }
+  claim if result is some(work) { work != :drop and refusal(ticket, station, work) is none }
 
   // A cook is told to bin every plate on their counter that can't be used, even if the dish is no
   // longer theirs.

@@ -1,4 +1,6 @@
-// Shorthand for the tests of tickets.
+// Shorthand for the tests of tickets and scripts.
+import ./play
+import ./script
 import ./stamp { Stamp }
 import ./ticket { Amendment, Order, Request, Ticket, Work }
 import ./version { Choices }
@@ -53,3 +55,10 @@ pub fn take_back(edit ticket: Ticket, time: Int, plates: [Size]) {
 }
 
 pub const whole_burger: [Work; 3] = [:start, :start, :finish]
+
+// Returns all that a script prints.
+pub fn played(input: Str) -> Text {
+  var output = ""
+  play.play(script.parse(input), piece => output.add(piece))
+  output
+}

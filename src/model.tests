@@ -12,12 +12,15 @@ pub data ModelPlate {
   made: List<Text> = [],
   finished: Stamp? = none,
   is_binned: Bool = false,
+  dropped: Stamp? = none,
   servings: List<Stamp> = [],  // The earliest is first.
   returns: List<Stamp> = [],
   seen: List<Version> = [],  // What the cook saw each time that they did something.
 }
 
-pub fn ModelPlate.is_on_counter(self) -> Bool { not @is_binned and @servings.is_empty() }
+pub fn ModelPlate.is_on_counter(self) -> Bool {
+  not @is_binned and @dropped is none and @servings.is_empty()
+}
 
 pub fn ModelPlate.is_on_table(self) -> Bool { not @servings.is_empty() and @returns.is_empty() }
 
@@ -54,7 +57,7 @@ pub fn replay(events: [Event], id: Str) -> ModelTicket {
       :worked(work, saw) => {
         station = stamp.node
         is_under_way = plates.any(plate => {
-          plate.station == station and not plate.is_binned and plate.finished is none
+          plate.station == station and plate.is_on_counter() and plate.finished is none
         })
 
         if work is :start and not is_under_way { plates.push(ModelPlate { station, begun: stamp }) }
@@ -65,6 +68,7 @@ pub fn replay(events: [Event], id: Str) -> ModelTicket {
           :start => plate.made.push(saw[plate.made.size].choice)
           :finish => plate.finished = stamp
           :bin => plate.is_binned = true
+          :drop => plate.dropped = stamp
         }
       }
       :served(begun) => {
@@ -75,7 +79,9 @@ pub fn replay(events: [Event], id: Str) -> ModelTicket {
   }
 
   for edit plate in plates {
-    if not plate.servings.is_empty() { plate.is_binned = false }
+    if plate.servings.is_empty() { continue }
+    plate.is_binned = false
+    plate.dropped = none
   }
 
   // crossing.tests checks that revisions are in the order that the handhelds' clocks call for.
@@ -111,6 +117,7 @@ pub fn tickets(events: [Event]) -> List<ModelTicket> {
 pub fn ModelTicket.is_good(self, plate: ModelPlate) -> Bool {
   not @is_cancelled
     and not plate.is_binned
+    and plate.dropped is none
     and plate.returns.is_empty()
     and plate.made == @wanted.first_items(plate.made.size)
 }

@@ -8,11 +8,14 @@ pub type Plate {
   pub readonly steps: List<Version>,  // For each step that has started, the version the cook saw.
   pub readonly finished: Stamp? = none,
   pub readonly binned: Version? = none,  // The version that the cook threw it away for.
-  pub readonly served: Stamp? = none,    // The first time that a server took it to the guest.
+  pub readonly dropped: Stamp? = none,
+  pub readonly served: Stamp? = none,  // The first time that a server took it to the guest.
   pub readonly is_returned: Bool = false,
 }
   claim every at, saw in @steps { at < saw.size }
-  claim if @served is not none { @finished is not none and @binned is none }
+  claim if @served is not none {
+    @finished is not none and @binned is none and @dropped is none
+  }
   claim if @is_returned { @served is not none }
 
 // A plate begins with its first step.
@@ -34,12 +37,20 @@ pub fn Plate.bin(edit self, saw: Version) {
   @binned = saw
 }
 
-// A cook can only have binned it without hearing of the serving, and that counts for nothing.
+pub fn Plate.drop(edit self, stamp: Stamp) {
+  require not @is_served()
+
+  @dropped = stamp
+}
+
+// A cook can only have binned or dropped it without hearing of the serving, and that counts for
+// nothing.
 pub fn Plate.serve(edit self, stamp: Stamp) {
   require @is_finished()
 
   if @served is not some(first) or stamp < first { @served = stamp }
   @binned = none
+  @dropped = none
 }
 
 pub fn Plate.take_back(edit self) {
@@ -49,6 +60,8 @@ pub fn Plate.take_back(edit self) {
 }
 
 pub fn Plate.is_finished(self) -> Bool { @finished is not none }
+
+pub fn Plate.is_dropped(self) -> Bool { @dropped is not none }
 
 pub fn Plate.is_served(self) -> Bool { @served is not none }
 
@@ -60,9 +73,9 @@ pub fn Plate.is_with_guest(self) -> Bool {
 
 // Whether it's on this station's counter.
 pub fn Plate.is_at(self, station: Str) -> Bool {
-  claim result == (@station == station and @binned is none and @served is none)
+  claim result == (@station == station and @binned is none and @dropped is none and @served is none)
 
-  @station == station and @binned is none and not @is_served()
+  @station == station and @binned is none and not @is_dropped() and not @is_served()
 }
 
 // What the cook did at a step that has started.

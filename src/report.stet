@@ -83,16 +83,26 @@ fn task_row(node: Node, task: Task) -> List<Text> {
     } else {
       "bin"
     }
+    :drop => panic("no cook is asked to drop a plate")
   }
 
   [task.ticket, ticket.dish, what]
 }
 
-// The reason for a remake is the amendment that spoiled the last good plate.
 fn remake_row(id: TicketId, ticket: Ticket) -> List<Text> {
-  last = verdict.blames(ticket).filter_map(cause => cause).max()
-    else panic("a plate is only wasted by an amendment")
-  [id, ticket.dish, "at {ticket.station}, since {amendment_text(ticket.amendments[last])}"]
+  [id, ticket.dish, "at {ticket.station}, since {remake_reason(ticket)}"]
+}
+
+// The reason is the latest drop or the last amendment to cost a plate, whichever came later.
+fn remake_reason(ticket: Ticket) -> Text {
+  last_drop = ticket.plates.filter_map(plate => plate.dropped).max()
+  if verdict.blames(ticket).filter_map(cause => cause).max() is some(at) {
+    amendment = ticket.amendments[at]
+    if last_drop is not some(stamp) or stamp < amendment.stamp { return amendment_text(amendment) }
+  }
+
+  stamp = last_drop else panic("a plate is only wasted by an amendment or a drop")
+  "{stamp.node} dropped it"
 }
 
 fn ready_row(id: TicketId, ticket: Ticket) -> List<Text> {
@@ -161,6 +171,7 @@ fn plate_text(plate: Plate, plate_fate: Fate) -> Text {
   if plate.served is some(serving) { out.add("      served by {serving.node}\n") }
   if plate.is_returned { out.add("      returned\n") }
   if plate.binned is not none { out.add("      binned\n") }
+  if plate.is_dropped() { out.add("      dropped\n") }
   out
 }
 
@@ -181,6 +192,7 @@ pub fn event_text(node: Node, event: Event) -> Text {
     }
     :worked(:finish, _) => "finished {id}"
     :worked(:bin, _) => "binned {id}"
+    :worked(:drop, _) => "dropped {id}"
     :served(plate) => "served {id} from {plate.node}"
   }
 }

@@ -32,6 +32,7 @@ test parse_line {
   "ann: serve bo-1"          => :act("ann", :serve("bo-1"))
   "ann: return bo-1"         => :act("ann", :take_back("bo-1"))
   "oven: bin bo-1"           => :act("oven", :work("bo-1", :bin))
+  "oven: drop bo-1"          => :act("oven", :work("bo-1", :drop))
   "wait 3"                   => :incident(:wait(3))
   "sync"                     => :incident(:sync)
   "wireless delay=2 loss=99" => :incident(:faults(Faults { loss: 99, repeat: 0, delay: 2 }))
@@ -78,6 +79,7 @@ test "every kind of line is written as it was read" {
     bo: change ann-1 cheese=swiss
     bo: cancel ann-1
     grill: finish ann-1
+    grill: drop ann-1
     ann: serve ann-1
     bo: return ann-1
     disconnect ann bo

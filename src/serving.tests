@@ -1,12 +1,5 @@
 // Whole scripts in which dishes are served and returned, with all that they print.
-import ./play
-import ./script
-
-fn played(input: Str) -> Text {
-  var output = ""
-  play.play(script.parse(input), piece => output.add(piece))
-  output
-}
+import ./helpers { played }
 
 test "a change that crossed the serving is remade, with no plate to bin" {
   input = """

@@ -28,7 +28,7 @@ pub fn Amendment.takes_back(self, plate: Plate) -> Bool {
 }
 
 // What a cook can do to a dish.
-pub type Work = start | finish | bin
+pub type Work = start | finish | bin | drop
 
 // Amendments are sorted by revision and plates by stamp, so that all nodes have them in one order.
 pub type Ticket {
@@ -65,7 +65,7 @@ pub type Ticket {
     every earlier in 0..later { @plates[earlier].begun < b.begun }
   }
 
-  // A station has one plate of a dish at a time, until that's binned or served.
+  // A station has one plate of a dish at a time, until that's binned, dropped or served.
   claim every one, a in @plates {
     every other, b in @plates {
       if a.is_at(b.station) and b.is_at(a.station) { one == other }
@@ -195,7 +195,7 @@ pub fn Ticket.record(edit self, work: Work, saw: Version, stamp: Stamp) {
   }
 
   // It begins a plate or moves on the one on the station's counter, and touches no other. A bin
-  // that finds the counter empty does nothing.
+  // or a drop that finds the counter empty does nothing.
   claim if (old self).plate_at(stamp.node) is some(own) {
     @plates.size == old @plates.size
       and is_moved_on(old @plates[own], @plates[own], work, saw, stamp)
@@ -207,9 +207,12 @@ pub fn Ticket.record(edit self, work: Work, saw: Version, stamp: Stamp) {
   }
 
   at = @plate_at(stamp.node) else {
-    // The cook binned a plate before they heard that it had been served.
-    if work is :bin and @was_served_from(stamp.node) { return }
-    if work is not :start { panic("a station only finishes or bins a plate that it has") }
+    // The cook binned or dropped a plate before they heard that it had been served.
+    if work is :bin | :drop and @was_served_from(stamp.node) { return }
+    if work is not :start {
+      panic("a station only finishes, bins or drops a plate that it has")
+    }
+
     @plates.insert(@plates.partition_point(other => other.begun < stamp), Plate(saw, stamp))
     return
   }
@@ -219,6 +222,7 @@ pub fn Ticket.record(edit self, work: Work, saw: Version, stamp: Stamp) {
     :finish if @plates[at].steps.size < saw.size => panic("a plate is finished after its last step")
     :finish => @plates[at].finish(stamp)
     :bin => @plates[at].bin(saw)
+    :drop => @plates[at].drop(stamp)
   }
 }
 
@@ -245,11 +249,16 @@ pub fn Ticket.can_use(self, plate: Plate) -> Bool {
   claim result
     == (not @is_cancelled
       and plate.binned is none
+      and plate.dropped is none
       and not plate.is_returned
       and plate.steps.size <= @latest.size
       and every at, saw in plate.steps { saw[at].choice == @latest[at].choice })
 
-  not @is_cancelled and plate.binned is none and not plate.is_returned and plate.follows(@latest)
+  not @is_cancelled
+    and plate.binned is none
+    and not plate.is_dropped()
+    and not plate.is_returned
+    and plate.follows(@latest)
 }
 
 // `remake` means that food was started, and none of it can be used.
@@ -283,12 +292,13 @@ pub fn Ticket.is_served_wrong(self) -> Bool {
   @plates.any(plate => plate.is_with_guest()) and @status() != :served
 }
 
-// The guest's view of a plate: it's still wanted, it's finished, it's not in the bin or returned,
-// and at every step the cook saw the choice that the ticket has now.
+// The guest's view of a plate: it's still wanted, it's finished, it's not binned, dropped or
+// returned, and at every step the cook saw the choice that the ticket has now.
 pub spec fn is_right(ticket: Ticket, plate: Plate) -> Bool {
   not ticket.is_cancelled
     and plate.finished is not none
     and plate.binned is none
+    and plate.dropped is none
     and not plate.is_returned
     and plate.steps.size == ticket.latest.size
     and every at, wanted in ticket.latest { plate.steps[at][at].choice == wanted.choice }
@@ -316,15 +326,17 @@ pub spec fn is_moved_on(was: Plate, now: Plate, work: Work, saw: Version, stamp:
     and now.steps == (if work == :start { was.steps + [saw] } else { was.steps })
     and (if work == :finish { now.finished == stamp } else { now.finished == was.finished })
     and (if work == :bin { now.binned == saw } else { now.binned == was.binned })
+    and (if work == :drop { now.dropped == stamp } else { now.dropped == was.dropped })
 }
 
-// A served plate is out of any bin, and counts under its earliest serving.
+// A served plate is neither binned nor dropped, and counts under its earliest serving.
 pub spec fn is_taken_out(was: Plate, now: Plate, stamp: Stamp) -> Bool {
   now.station == was.station
     and now.begun == was.begun
     and now.steps == was.steps
     and now.finished == was.finished
     and now.binned is none
+    and now.dropped is none
     and now.is_returned == was.is_returned
     and now.served == (if was.served is some(first) and first < stamp { first } else { stamp })
 }
@@ -335,6 +347,7 @@ pub spec fn is_taken_back(was: Plate, now: Plate) -> Bool {
     and now.steps == was.steps
     and now.finished == was.finished
     and now.binned == was.binned
+    and now.dropped == was.dropped
     and now.served == was.served
     and now.is_returned
 }

@@ -71,3 +71,15 @@ test "a plate that's served twice counts under the earlier server" {
   for (time, server) in [(5, "cy"), (5, "bo"), (6, "ann")] { serve(edit ticket, time, server, 0) }
   expect ticket.plates.map(plate => plate.served?.node) == ["bo"]
 }
+
+test "a drop that crossed a serving counts for nothing, whichever is heard first" {
+  served_at = each(4, 7)
+  var ticket = burger()
+  cook(edit ticket, 1, "grill", whole_burger)
+  var other = copy ticket
+  cook(edit ticket, 5, "grill", [:drop, :start])
+  serve(edit ticket, served_at, "bo", 0)
+  serve(edit other, served_at, "bo", 0)
+  cook(edit other, 5, "grill", [:drop, :start])
+  expect ticket == other and ticket.status() == :served
+}

@@ -1,0 +1,128 @@
+// Whole scripts in which plates are dropped, with all that they print.
+import ./helpers { played }
+
+test "a dropped dish can't be served, and is remade with no plate to bin" {
+  input = """
+    servers ann bo
+    stations grill oven
+    ann: order burger at grill patty=rare toppings=onion
+    sync
+    grill: start ann-1
+    grill: start ann-1
+    grill: finish ann-1
+    grill: drop ann-1
+    sync
+    ann: serve ann-1
+    show
+    grill: start ann-1
+    grill: start ann-1
+    grill: finish ann-1
+    sync
+    ann: serve ann-1
+    sync
+    tickets bo
+    """
+  expect played(input) == """
+    ann: ordered ann-1, burger at grill: patty=rare toppings=onion
+    grill: started ann-1: patty=rare
+    grill: started ann-1: toppings=onion
+    grill: finished ann-1
+    grill: dropped ann-1
+    ann: refused, because the dish isn't ready
+    As known at grill, oven
+      Queue at grill:
+        ann-1  burger  start patty=rare
+      Queue at oven: none
+      Remakes required:
+        ann-1  burger  at grill, since grill dropped it
+      Ready to serve: none
+      Served wrong: none
+      Tickets: waiting 0, cooking 0, ready 0, served 0, remake 1, cancelled 0
+      Changes: update 0, remake 0, waste 0
+      Spare dishes: 0
+      Wasted dishes: 1 (burger 1)
+    grill: started ann-1: patty=rare
+    grill: started ann-1: toppings=onion
+    grill: finished ann-1
+    ann: served ann-1 from grill
+    Tickets at bo
+      ann-1, burger at grill, patty=rare toppings=onion: served
+        plate at grill: wasted
+          started patty, seeing patty=rare toppings=onion
+          started toppings, seeing patty=rare toppings=onion
+          finished
+          dropped
+        plate at grill: fills the order
+          started patty, seeing patty=rare toppings=onion
+          started toppings, seeing patty=rare toppings=onion
+          finished
+          served by ann
+    As known at grill, oven
+      Queue at grill: none
+      Queue at oven: none
+      Remakes required: none
+      Ready to serve: none
+      Served wrong: none
+      Tickets: waiting 0, cooking 0, ready 0, served 1, remake 0, cancelled 0
+      Changes: update 0, remake 0, waste 0
+      Spare dishes: 0
+      Wasted dishes: 1 (burger 1)
+
+    """
+}
+
+test "only a station that has the plate can drop it" {
+  input = """
+    servers ann bo
+    stations grill oven
+    ann: order melt at grill cheese=swiss
+    ann: order fries at oven size=large
+    sync
+    ann: drop ann-1
+    grill: drop bo-1
+    grill: drop ann-1
+    grill: start ann-1
+    sync
+    oven: drop ann-1
+    grill: bin ann-1
+    grill: drop ann-1
+    grill: drop ann-1
+    grill: bin ann-1
+    oven: start ann-2
+    oven: finish ann-2
+    sync
+    bo: serve ann-2
+    sync
+    oven: drop ann-2
+    """
+  expect played(input) == """
+    ann: ordered ann-1, melt at grill: cheese=swiss
+    ann: ordered ann-2, fries at oven: size=large
+    ann: refused, because only a station can do that
+    grill: refused, because this device hasn't heard of that ticket
+    grill: refused, because this station has no plate of that dish
+    grill: started ann-1: cheese=swiss
+    oven: refused, because this station has no plate of that dish
+    grill: refused, because the plate can still be used
+    grill: dropped ann-1
+    grill: refused, because this station has no plate of that dish
+    grill: refused, because this station has no plate of that dish
+    oven: started ann-2: size=large
+    oven: finished ann-2
+    bo: served ann-2 from oven
+    oven: refused, because this station has no plate of that dish
+    As known at grill, oven
+      Queue at grill:
+        ann-1  melt  start cheese=swiss
+      Queue at oven: none
+      Remakes required:
+        ann-1  melt  at grill, since grill dropped it
+      Ready to serve: none
+      Served wrong: none
+      Tickets: waiting 0, cooking 0, ready 0, served 1, remake 1, cancelled 0
+      Changes: update 0, remake 0, waste 0
+      Spare dishes: 0
+      Wasted dishes: 1 (melt 1)
+
+    """
+}
