@@ -126,3 +126,245 @@ test "only a station that has the plate can drop it" {
 
     """
 }
+
+test "a spare takes over from a dropped plate, and the remake names the latest drop" {
+  input = """
+    servers ann bo
+    stations grill oven
+    ann: order melt at grill cheese=swiss
+    sync
+    disconnect oven
+    grill: start ann-1
+    grill: finish ann-1
+    oven: start ann-1
+    oven: finish ann-1
+    connect oven
+    sync
+    grill: drop ann-1
+    sync
+    show
+    oven: drop ann-1
+    crash oven
+    restart oven
+    sync
+    tickets ann
+    """
+  expect played(input) == """
+    ann: ordered ann-1, melt at grill: cheese=swiss
+    grill: started ann-1: cheese=swiss
+    grill: finished ann-1
+    oven: started ann-1: cheese=swiss
+    oven: finished ann-1
+    grill: dropped ann-1
+    As known at grill, oven
+      Queue at grill: none
+      Queue at oven: none
+      Remakes required: none
+      Ready to serve:
+        ann-1  melt  at oven
+      Served wrong: none
+      Tickets: waiting 0, cooking 0, ready 1, served 0, remake 0, cancelled 0
+      Changes: update 0, remake 0, waste 0
+      Spare dishes: 0
+      Wasted dishes: 1 (melt 1)
+    oven: dropped ann-1
+    Tickets at ann
+      ann-1, melt at grill, cheese=swiss: remake
+        plate at grill: wasted
+          started cheese, seeing cheese=swiss
+          finished
+          dropped
+        plate at oven: wasted
+          started cheese, seeing cheese=swiss
+          finished
+          dropped
+    As known at grill, oven
+      Queue at grill:
+        ann-1  melt  start cheese=swiss
+      Queue at oven: none
+      Remakes required:
+        ann-1  melt  at grill, since oven dropped it
+      Ready to serve: none
+      Served wrong: none
+      Tickets: waiting 0, cooking 0, ready 0, served 0, remake 1, cancelled 0
+      Changes: update 0, remake 0, waste 0
+      Spare dishes: 0
+      Wasted dishes: 2 (melt 2)
+
+    """
+}
+
+test "a change or a cancellation that crossed a drop is an update" {
+  input = """
+    servers ann bo
+    stations grill oven
+    ann: order burger at grill patty=rare toppings=onion
+    ann: order fries at oven size=large
+    sync
+    grill: start ann-1
+    oven: start ann-2
+    sync
+    disconnect grill oven
+    ann: change ann-1 patty=well
+    bo: cancel ann-2
+    grill: drop ann-1
+    oven: drop ann-2
+    connect grill oven
+    sync
+    tickets bo
+    """
+  expect played(input) == """
+    ann: ordered ann-1, burger at grill: patty=rare toppings=onion
+    ann: ordered ann-2, fries at oven: size=large
+    grill: started ann-1: patty=rare
+    oven: started ann-2: size=large
+    ann: changed ann-1: patty=well
+    bo: cancelled ann-2
+    grill: dropped ann-1
+    oven: dropped ann-2
+    Tickets at bo
+      ann-1, burger at grill, patty=well toppings=onion: remake
+        ann asked for patty=well: update
+        plate at grill: wasted
+          started patty, seeing patty=rare toppings=onion
+          dropped
+      ann-2, fries at oven, size=large: cancelled
+        bo cancelled: update
+        plate at oven: wasted
+          started size, seeing size=large
+          dropped
+    As known at grill, oven
+      Queue at grill:
+        ann-1  burger  start patty=well
+      Queue at oven: none
+      Remakes required:
+        ann-1  burger  at grill, since grill dropped it
+      Ready to serve: none
+      Served wrong: none
+      Tickets: waiting 0, cooking 0, ready 0, served 0, remake 1, cancelled 1
+      Changes: update 2, remake 0, waste 0
+      Spare dishes: 0
+      Wasted dishes: 2 (burger 1, fries 1)
+
+    """
+}
+
+test "a drop that came after a change is the reason for the remake" {
+  input = """
+    servers ann bo
+    stations grill oven
+    ann: order burger at grill patty=rare toppings=onion
+    sync
+    grill: start ann-1
+    sync
+    ann: change ann-1 patty=well
+    sync
+    oven: start ann-1
+    oven: drop ann-1
+    sync
+    show
+    ann: change ann-1 patty=rare
+    sync
+    tickets ann
+    """
+  expect played(input) == """
+    ann: ordered ann-1, burger at grill: patty=rare toppings=onion
+    grill: started ann-1: patty=rare
+    ann: changed ann-1: patty=well
+    oven: started ann-1: patty=well
+    oven: dropped ann-1
+    As known at grill, oven
+      Queue at grill:
+        ann-1  burger  bin, then remake
+      Queue at oven: none
+      Remakes required:
+        ann-1  burger  at grill, since oven dropped it
+      Ready to serve: none
+      Served wrong: none
+      Tickets: waiting 0, cooking 0, ready 0, served 0, remake 1, cancelled 0
+      Changes: update 0, remake 1, waste 0
+      Spare dishes: 0
+      Wasted dishes: 2 (burger 2)
+    ann: changed ann-1: patty=rare
+    Tickets at ann
+      ann-1, burger at grill, patty=rare toppings=onion: cooking
+        ann asked for patty=well: update
+        ann asked for patty=rare: update
+        plate at grill: cooking
+          started patty, seeing patty=rare toppings=onion
+        plate at oven: wasted
+          started patty, seeing patty=well toppings=onion
+          dropped
+    As known at grill, oven
+      Queue at grill:
+        ann-1  burger  start toppings=onion
+      Queue at oven: none
+      Remakes required: none
+      Ready to serve: none
+      Served wrong: none
+      Tickets: waiting 0, cooking 1, ready 0, served 0, remake 0, cancelled 0
+      Changes: update 2, remake 0, waste 0
+      Spare dishes: 0
+      Wasted dishes: 1 (burger 1)
+
+    """
+}
+
+test "a spare can be dropped after the dish is served" {
+  input = """
+    servers ann bo
+    stations grill oven
+    ann: order melt at grill cheese=swiss
+    sync
+    disconnect oven
+    grill: start ann-1
+    grill: finish ann-1
+    oven: start ann-1
+    connect oven
+    sync
+    ann: serve ann-1
+    sync
+    show
+    oven: drop ann-1
+    sync
+    tickets ann
+    """
+  expect played(input) == """
+    ann: ordered ann-1, melt at grill: cheese=swiss
+    grill: started ann-1: cheese=swiss
+    grill: finished ann-1
+    oven: started ann-1: cheese=swiss
+    ann: served ann-1 from grill
+    As known at grill, oven
+      Queue at grill: none
+      Queue at oven: none
+      Remakes required: none
+      Ready to serve: none
+      Served wrong: none
+      Tickets: waiting 0, cooking 0, ready 0, served 1, remake 0, cancelled 0
+      Changes: update 0, remake 0, waste 0
+      Spare dishes: 1 (melt 1)
+      Wasted dishes: 0
+    oven: dropped ann-1
+    Tickets at ann
+      ann-1, melt at grill, cheese=swiss: served
+        plate at grill: fills the order
+          started cheese, seeing cheese=swiss
+          finished
+          served by ann
+        plate at oven: wasted
+          started cheese, seeing cheese=swiss
+          dropped
+    As known at grill, oven
+      Queue at grill: none
+      Queue at oven: none
+      Remakes required: none
+      Ready to serve: none
+      Served wrong: none
+      Tickets: waiting 0, cooking 0, ready 0, served 1, remake 0, cancelled 0
+      Changes: update 0, remake 0, waste 0
+      Spare dishes: 0
+      Wasted dishes: 1 (melt 1)
+
+    """
+}

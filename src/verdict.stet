@@ -1,5 +1,6 @@
 // Decides whether each change was an update, a remake or wasted food. Verdicts are worked out from
-// the merged ticket and never stored, so that late news corrects them on every node alike.
+// the merged ticket and never stored, so that late news corrects them on every node alike. They're
+// judged as if no dropped plate had been made.
 import ./plate { Plate }
 import ./ticket { Amendment, Ticket, is_unstarted }
 
@@ -38,12 +39,13 @@ fn writes_off(amendment: Amendment, plate: Plate) -> Bool {
 }
 
 // Returns the position of the first amendment that made a plate useless and wasn't undone, or none
-// if it's still good.
+// if it's still good or was dropped.
 fn spoiler(ticket: Ticket, plate: Plate) -> Size? {
   proved require fits(ticket, plate)
   claim if result is some(at) { at < ticket.amendments.size and spoils(ticket, at, plate) }
   claim every at in 0..(result else ticket.amendments.size) { not spoils(ticket, at, plate) }
 
+  if plate.is_dropped() { return none }
   var first = ticket.amendments.find_where(amendment => writes_off(amendment, plate))
   for step in 0..plate.steps.size {
     invariant if first is some(at) { at < ticket.amendments.size and spoils(ticket, at, plate) }
@@ -100,7 +102,8 @@ fn blame(ticket: Ticket, spoilers: [Size?], plate: Plate) -> Size? {
   first
 }
 
-// Returns the position of the amendment that each plate is blamed on, or none if it's still good.
+// Returns the position of the amendment that each plate is blamed on, or none if it's still good
+// or was dropped.
 pub fn blames(ticket: Ticket) -> List<Size?> {
   claim result.size == ticket.plates.size
   claim every position, plate in ticket.plates { is_first_to_lose(ticket, plate, result[position]) }
@@ -116,6 +119,11 @@ pub fn of_amendments(ticket: Ticket) -> List<Verdict> {
   // A change to steps that no plate has started is always just an update.
   claim every at, verdict in result {
     if every plate in ticket.plates { not could_spoil(ticket, at, plate) } { verdict == :update }
+  }
+
+  // Nothing is blamed for an accident.
+  claim if every plate in ticket.plates { plate.dropped is not none } {
+    every verdict in result { verdict == :update }
   }
 
   // Each verdict is the one that the rules in NOTES.md give.
@@ -152,21 +160,26 @@ fn judge(ticket: Ticket, blamed: [Size?], at: Size) -> Verdict {
   proved require at < ticket.amendments.size and blamed.size == ticket.plates.size
   proved require every position, plate in ticket.plates {
     (blamed[position] == at) == is_blamed(ticket, at, plate)
-      and (blamed[position] is not some(other) or other > at) == outlasts(ticket, at, plate)
+      and (plate.dropped is none and (blamed[position] is not some(other) or other > at))
+        == outlasts(ticket, at, plate)
   }
 
   claim if result != :update { (result == :waste) == needs_no_remake(ticket, at) }
 
-  // Plates are in the order that they were begun, so these are the oldest that it spoiled, and the
-  // oldest that outlasted it.
+  // Plates are in the order that they were begun, so this finds the oldest that it spoiled, and
+  // then the oldest that outlasted it.
   lost = blamed.find(at) else return :update
-  survivor = blamed.find_where(cause => cause is not some(other) or other > at) else {
-    return if ticket.is_cancelled { :waste } else { :remake }
+  for position, plate in ticket.plates {
+    invariant every earlier in ticket.plates[..position] { not outlasts(ticket, at, earlier) }
+
+    if plate.is_dropped() or (blamed[position] is some(cause) and cause <= at) { continue }
+
+    // A cook who hasn't heard of a change can begin a plate after it, and after the right one.
+    is_earlier = position < lost or plate.begun < ticket.amendments[at].stamp
+    return if is_earlier { :waste } else { :remake }
   }
 
-  // A cook who hasn't heard of a change can begin a plate after it, and after the right one.
-  is_earlier = survivor < lost or ticket.plates[survivor].begun < ticket.amendments[at].stamp
-  if is_earlier { :waste } else { :remake }
+  if ticket.is_cancelled { :waste } else { :remake }
 }
 
 // The rest of this file is for the claims above.
@@ -219,6 +232,7 @@ spec fn is_first_to_spoil(ticket: Ticket, plate: Plate, step: Int, first: Size?,
 
 // Whether an amendment left a plate useless for good.
 spec fn spoils(ticket: Ticket, at: Int, plate: Plate) -> Bool {
+  if plate.dropped is not none { return false }
   ticket.amendments[at].request is :cancel
     or (ticket.amendments[at].request is :take_back(plates) and plates.has(plate.begun))
     or any step in 0..plate.steps.size {
@@ -258,7 +272,7 @@ spec fn is_first_to_lose(ticket: Ticket, plate: Plate, first: Size?) -> Bool {
 }
 
 spec fn outlasts(ticket: Ticket, at: Int, plate: Plate) -> Bool {
-  every earlier in 0..at + 1 { not loses(ticket, earlier, plate) }
+  plate.dropped is none and every earlier in 0..at + 1 { not loses(ticket, earlier, plate) }
 }
 
 spec fn is_blamed(ticket: Ticket, at: Int, plate: Plate) -> Bool {

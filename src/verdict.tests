@@ -135,6 +135,25 @@ test "returning a spoiled plate is an update, until the change that spoiled it i
   expect of_amendments(ticket) == [:update, :remake, :update]
 }
 
+test "a change isn't waste for the sake of a plate that's then dropped" {
+  var ticket = burger_with_patty_on()
+  cook(edit ticket, 2, "oven", [:start, :start])
+  change(edit ticket, 4, "toppings=none")
+  expect of_amendments(ticket) == [:waste]
+  cook(edit ticket, 5, "grill", [:drop])
+  expect of_amendments(ticket) == [:remake]
+}
+
+test "a return isn't waste for the sake of a spare that's then dropped" {
+  var ticket = burger_with_patty_on()
+  cook(edit ticket, 2, "oven", whole_burger)
+  serve(edit ticket, 5, "ann", 1)
+  take_back(edit ticket, 6, [1])
+  expect of_amendments(ticket) == [:waste]
+  cook(edit ticket, 7, "grill", [:drop])
+  expect of_amendments(ticket) == [:remake]
+}
+
 // A change that left nothing to serve, and how many plates had been begun by then.
 type Loss { at: Size, plates: Size }
 
