@@ -73,6 +73,15 @@ pub fn refusal(ticket: Ticket, station: Str, work: Work) -> Refusal? {
   }
 }
 
+// What a cook's work counts as. Dropping a plate that their screen shows as spoiled just bins it.
+pub fn recorded_as(ticket: Ticket, station: Str, work: Work) -> Work {
+  claim result == if work == :drop and task(ticket, station) == :bin { :bin } else { work }
+  claim refusal(ticket, station, result) == refusal(ticket, station, work)
+
+  at = ticket.plate_at(station) else return work
+  if work is :drop and not ticket.can_use(ticket.plates[at]) { :bin } else { work }
+}
+
 // The station whose plate is meant for the guest, or else the one that the order was sent to.
 pub fn responsible(ticket: Ticket) -> Text {
   claim if ticket.status() is :cooking | :ready | :served {

@@ -57,3 +57,15 @@ test "a served plate has left its station, so a remake needs no bin" {
   expect tasks(ticket) == (:start, none)
   expect refusals(ticket, "grill") == [none, :no_plate, :no_plate]
 }
+
+test "a drop is a bin while the plate is spoiled, by a change or a cancellation" {
+  var ticket = burger()
+  cook(edit ticket, 1, "grill", [:start])
+  expect recorded_as(ticket, "grill", :drop) == :drop
+  change(edit ticket, 2, "patty=rare")
+  expect recorded_as(ticket, "grill", :drop) == :bin
+  change(edit ticket, 3, "patty=medium")
+  expect recorded_as(ticket, "grill", :drop) == :drop
+  cancel(edit ticket, 4)
+  expect recorded_as(ticket, "grill", :drop) == :bin
+}

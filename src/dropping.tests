@@ -368,3 +368,69 @@ test "a spare can be dropped after the dish is served" {
 
     """
 }
+
+test "dropping a spoiled plate bins it, and the change is the reason for the remake" {
+  input = """
+    servers ann bo
+    stations grill oven
+    ann: order burger at grill patty=rare toppings=onion
+    sync
+    grill: start ann-1
+    grill: drop ann-1
+    sync
+    ann: change ann-1 patty=well
+    sync
+    show
+    grill: start ann-1
+    sync
+    bo: change ann-1 patty=rare
+    sync
+    grill: drop ann-1
+    sync
+    tickets ann
+    """
+  expect played(input) == """
+    ann: ordered ann-1, burger at grill: patty=rare toppings=onion
+    grill: started ann-1: patty=rare
+    grill: dropped ann-1
+    ann: changed ann-1: patty=well
+    As known at grill, oven
+      Queue at grill:
+        ann-1  burger  start patty=well
+      Queue at oven: none
+      Remakes required:
+        ann-1  burger  at grill, since grill dropped it
+      Ready to serve: none
+      Served wrong: none
+      Tickets: waiting 0, cooking 0, ready 0, served 0, remake 1, cancelled 0
+      Changes: update 1, remake 0, waste 0
+      Spare dishes: 0
+      Wasted dishes: 1 (burger 1)
+    grill: started ann-1: patty=well
+    bo: changed ann-1: patty=rare
+    grill: binned ann-1
+    Tickets at ann
+      ann-1, burger at grill, patty=rare toppings=onion: remake
+        ann asked for patty=well: update
+        bo asked for patty=rare: remake
+        plate at grill: wasted
+          started patty, seeing patty=rare toppings=onion
+          dropped
+        plate at grill: wasted
+          started patty, seeing patty=well toppings=onion
+          binned
+    As known at grill, oven
+      Queue at grill:
+        ann-1  burger  start patty=rare
+      Queue at oven: none
+      Remakes required:
+        ann-1  burger  at grill, since bo asked for patty=rare
+      Ready to serve: none
+      Served wrong: none
+      Tickets: waiting 0, cooking 0, ready 0, served 0, remake 1, cancelled 0
+      Changes: update 1, remake 1, waste 0
+      Spare dishes: 0
+      Wasted dishes: 2 (burger 2)
+
+    """
+}

@@ -67,7 +67,7 @@ pub fn Node.propose(self, action: Action, now: Int) -> Event {
   claim if succeeds and action is :work(id, work) {
     result.ticket == id
       and @tickets.get(id) is some(ticket)
-      and result.fact == :worked(work, ticket.latest)
+      and result.fact == :worked(cook.recorded_as(ticket, @name, work), ticket.latest)
   }
 
   // An order or an amendment is recorded as it was given, and only a server's is.
@@ -152,7 +152,7 @@ pub fn Node.propose(self, action: Action, now: Int) -> Event {
       @allow_only(:station)
       ticket = @known(id)
       if cook.refusal(ticket, @name, work) is some(reason) { fail Refusal.cooking(reason) }
-      (id, Fact.worked(work, ticket.latest))
+      (id, Fact.worked(cook.recorded_as(ticket, @name, work), ticket.latest))
     }
   }
 
