@@ -80,7 +80,9 @@ fn Script.action(self, words: [Str]) -> Action {
     ["return", id] => :take_back(id)
     ["serve" | "return", ..] => fail invalid("expected {words[0]} TICKET")
     [verb, id] if Work.from_name(verb) is some(work) => :work(id, work)
-    else => fail invalid("expected order or change, or cancel, start, finish or bin and a ticket")
+    else => fail invalid(
+      "expected order or change, or cancel, serve, return, start, finish, bin or drop and a ticket"
+    )
   }
 }
 

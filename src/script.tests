@@ -58,7 +58,6 @@ test mistake_in {
   "ann: change ann-1 a=1 a=2"  => "a is given twice"
   "ann: serve"                 => "expected serve TICKET"
   "ann: return ann-1 ann-2"    => "expected return TICKET"
-  "ann:"                       => "expected order or change, or cancel, start, finish or bin and a ticket"
   "wireless loss=100"          => "loss is from 0 to 99"
   "wireless repeat=101"        => "repeat is from 0 to 100"
   "wireless fog=1"             => "expected loss, repeat or delay, and not fog"
@@ -67,6 +66,12 @@ test mistake_in {
   "seed x"                     => "a seed is a whole number"
   "sync now"                   => "`sync now` isn't a command"
   "servers b\u{1b}o"           => "it has a control character"
+}
+
+test "the message for an unknown action names them all" {
+  line = each("ann:", "grill: burn ann-1", "grill: bin", "grill: drop", "grill: drop ann-1 ann-2")
+  expect mistake_in(line)
+    == "expected order or change, or cancel, serve, return, start, finish, bin or drop and a ticket"
 }
 
 test "every kind of line is written as it was read" {
