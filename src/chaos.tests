@@ -2,7 +2,7 @@
 // rules in NOTES.md on every node after every move.
 import random
 import ./checks {
-  check_against_model, check_reports, check_return, check_serving, check_start_line,
+  check_against_model, check_drop, check_reports, check_return, check_serving, check_start_line,
 }
 import ./device { Device }
 import ./event { Event }
@@ -40,6 +40,7 @@ fn Chaos.act(edit self, name: Str, action: Action) {
       if event.fact is :worked(:start, _) { check_start_line(@kitchen.devices[name], event) }
       if event.fact is :served(_) { check_serving(@kitchen.devices[name], event) }
       if event.fact is :amended(:take_back(_), _) { check_return(@kitchen.devices[name], event) }
+      if action is :work(_, :drop) { check_drop(@kitchen.devices[name], event) }
       @confirmed.push(event)
     }
     :interrupted => @interrupted += 1
@@ -57,7 +58,7 @@ fn Chaos.move(edit self) {
   server = @pick("ann bo")
   station = @pick("grill oven")
   id = @pick("ann-1 ann-1 ann-1 bo-1 bo-1 ann-2")
-  match @rng.below(112) {
+  match @rng.below(120) {
     0..=1 => @order(server)
     2 => @act(server, :cancel(id))
     3..=14 => {
@@ -68,6 +69,7 @@ fn Chaos.move(edit self) {
     55..=79 => @kitchen.undergo(:wait(2))
     80..=87 => @act(server, :serve(id))
     88..=91 => @act(server, :take_back(id))
+    92..=99 => @act(station, :work(id, :drop))
     else => @kitchen.undergo(@trouble())
   }
 }

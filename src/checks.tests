@@ -39,16 +39,17 @@ pub fn check_against_model(node: Node, disk: [Event]) {
   expect totals.spare.values().sum() == fates.count(found => found == "spare")
 }
 
-// Every wasted plate is blamed on something, and nothing is blamed without a wasted plate.
+// Every wasted plate is blamed on something unless it was dropped, and nothing is blamed without
+// such a plate.
 fn check_verdicts(ticket: Ticket) {
   verdicts = verdict.of_amendments(ticket)
   for at, cause in verdict.blames(ticket) {
-    expect (cause is none) == ticket.can_use(ticket.plates[at])
+    expect (cause is none) == (ticket.can_use(ticket.plates[at]) or ticket.plates[at].is_dropped())
   }
 
-  wasted = ticket.plates.count(plate => not ticket.can_use(plate))
+  wasted = ticket.plates.count(plate => not ticket.can_use(plate) and not plate.is_dropped())
   expect verdicts.count(found => found != :update) <= wasted
-  if ticket.status() == :remake { expect verdicts.has(:remake) }
+  if ticket.status() == :remake and wasted > 0 { expect verdicts.has(:remake) }
   for at, amendment in ticket.amendments {
     if amendment.request is :cancel { expect verdicts[at] != :remake }
   }
@@ -95,4 +96,14 @@ pub fn check_return(device: Device, event: Event) {
   ticket = model.replay(device.disk.filter(other => other != event), event.ticket)
   plates = ticket.plates.filter(plate => plate.is_on_table()).map(plate => plate.begun)
   expect not plates.is_empty() and event.fact is :amended(:take_back(named), _) and named == plates
+}
+
+// The device has just confirmed a drop, of the plate that was on its counter.
+pub fn check_drop(device: Device, event: Event) {
+  node = device.node else panic("a device that confirms is running")
+  ticket = model.replay(device.disk.filter(other => other != event), event.ticket)
+  own = ticket.plates.first_where(plate => plate.station == device.name and plate.is_on_counter())
+    else panic("only a plate on the counter can be dropped")
+  expect report.event_text(node, event)
+    == "{if ticket.is_good(own) { "dropped" } else { "binned" }} {ticket.id}"
 }

@@ -1,6 +1,6 @@
 // Has two servers and three stations work on one dish while they seldom hear each other, so that
 // changes, undoings, cancellations, plates and binnings cross far more often than in a shift. With
-// guests, so do servings and returns.
+// guests, so do servings and returns, and with accidents, so do drops.
 import random
 import ./checks { check_against_model }
 import ./event { Event }
@@ -43,13 +43,19 @@ fn Member.attempt(edit self, action: Action, now: Int) {
 }
 
 // The first two members are the servers.
-type Crew { members: List<Member>, rng: random.Rng, has_guests: Bool, time: Int = 0 }
+type Crew {
+  members: List<Member>,
+  rng: random.Rng,
+  has_guests: Bool,
+  has_accidents: Bool,
+  time: Int = 0,
+}
 
 // `order_time` is what Ann's clock says when she takes the order.
-fn Crew.new(seed: u64, has_guests: Bool, order_time: Int = 0) -> Crew {
+fn Crew.new(seed: u64, has_guests: Bool, has_accidents: Bool = false, order_time: Int = 0) -> Crew {
   servers = ["ann", "bo"].map(name => Member { node: Node(name, :server) })
   stations = ["grill", "oven", "wok"].map(name => Member { node: Node(name, :station) })
-  var crew = Crew { members: servers + stations, rng: random.new(seed), has_guests }
+  var crew = Crew { members: servers + stations, rng: random.new(seed), has_guests, has_accidents }
   order = Order { dish: "burger", station: "grill", choices: choices("patty=a toppings=a") }
   crew.members[0].attempt(:order(order), order_time)
   for to in 1..5 { crew.tell(0, to) }
@@ -72,6 +78,11 @@ fn Crew.move(edit self) -> Size {
   now = @time + @rng.between(-3, 3)  // Clocks are a little wrong, so stamps often tie.
   server = @rng.below(2)
   station = 2 + @rng.below(3)
+  if @has_accidents and @rng.below(10) == 0 {
+    @members[station].attempt(:work("ann-1", :drop), now)
+    return station
+  }
+
   match @rng.below(if @has_guests { 200 } else { 100 }) {
     0..=1 => @members[server].attempt(:cancel("ann-1"), now)
     2..=21 => {
@@ -113,7 +124,7 @@ test "every verdict and every blame matches the model, however things cross" (
   seed: u64,
   has_guests: Bool,
 ) {
-  var crew = Crew(seed, has_guests)
+  var crew = Crew(seed, has_guests, has_accidents: each(false, true))
   for _ in 0..60 {
     at = crew.move()
     check_against_model(crew.members[at].node, crew.members[at].heard)
@@ -140,7 +151,7 @@ test "a change that reached each cook before they began its steps stays an updat
   seed: u64,
   has_guests: Bool,
 ) {
-  var crew = Crew(seed, has_guests)
+  var crew = Crew(seed, has_guests, has_accidents: each(false, true))
   for _ in 0..6 {
     for _ in 0..10 { _ = crew.move() }
     var settled = copy crew
@@ -170,7 +181,7 @@ test "these histories reach every reason for a verdict" {
 }
 
 test "no guest is forgotten, and no cook is asked about a served plate" (seed: u64) {
-  var crew = Crew(seed, has_guests: true)
+  var crew = Crew(seed, has_guests: true, has_accidents: each(false, true))
   for _ in 0..12 {
     for _ in 0..5 { _ = crew.move() }
     var settled = copy crew
@@ -241,6 +252,45 @@ test "the histories with guests reach every way for a serving to cross" {
   }
 
   expect Crossing.all.filter(crossing => not reached.has(crossing)).is_empty()
+}
+
+// The ways in which a drop can meet other news.
+type Accident = dropped_as_served | dropped_as_changed | dropped_as_cancelled | another_takes_over
+
+fn has_befallen(accident: Accident, ticket: model.ModelTicket, heard: [Event]) -> Bool {
+  dropped = ticket.plates.filter(plate => plate.dropped is not none)
+  match accident {
+    :dropped_as_served => heard.count(event => event.fact is :worked(:drop, _)) > dropped.size
+    :dropped_as_changed => dropped.any(plate => {
+      ticket.changes.any(change => {
+        plate.dropped is some(stamp)
+          and plate.begun < change.stamp < stamp
+          and change.wanted[0] != plate.made[0]
+      })
+    })
+    :dropped_as_cancelled => dropped.any(plate => {
+      ticket.changes.any(change => {
+        change.request is :cancel and plate.dropped is some(stamp) and change.stamp < stamp
+      })
+    })
+    :another_takes_over => ticket.chosen() is some(at)
+      and dropped.any(plate => plate.dropped is some(stamp) and ticket.plates[at].begun < stamp)
+  }
+}
+
+test "the histories with accidents reach every way for a drop to cross" {
+  var reached = Set<Accident>()
+  for seed in 0..300 {
+    var crew = Crew(u64(seed), has_guests: true, has_accidents: true)
+    for _ in 0..60 { _ = crew.move() }
+    crew.settle()
+    heard = crew.members[0].heard
+    check_against_model(crew.members[0].node, heard)
+    ticket = model.replay(heard, "ann-1")
+    reached.extend(Accident.all.filter(accident => has_befallen(accident, ticket, heard)))
+  }
+
+  expect Accident.all.filter(accident => not reached.has(accident)).is_empty()
 }
 
 // The order in which a member should apply the amendments that it has heard: by their handhelds'

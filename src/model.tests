@@ -202,11 +202,17 @@ fn ModelTicket.is_wrong_at(self, plate: ModelPlate, change: ModelChange) -> Bool
   }
 }
 
+// Changes are judged as if these were the only plates that had been made.
+pub fn ModelTicket.undropped(self) -> List<ModelPlate> {
+  @plates.filter(plate => plate.dropped is none)
+}
+
 // The position of the change that a plate is blamed on: its spoiler, or an earlier change that's
 // another plate's spoiler, if this one was wrong all the way from there.
 pub fn ModelTicket.blame(self, plate: ModelPlate) -> Size? {
+  if plate.dropped is not none { return none }
   own = try @spoiler(plate)
-  causes = @plates.filter_map(other => @spoiler(other)).filter(at => at <= own)
+  causes = @undropped().filter_map(other => @spoiler(other)).filter(at => at <= own)
   causes.filter(at => @changes[at..own].all(change => @is_wrong_at(plate, change))).min()
 }
 
@@ -221,8 +227,8 @@ pub table Outcome        | verdict: Str {
 }
 
 pub fn ModelTicket.outcome(self, at: Size) -> Outcome {
-  lost = @plates.filter(plate => @blame(plate) == at)
-  left = @plates.filter(plate => (@blame(plate) else @changes.size) > at)
+  lost = @undropped().filter(plate => @blame(plate) == at)
+  left = @undropped().filter(plate => (@blame(plate) else @changes.size) > at)
   if lost.is_empty() { return :cost_nothing }
   if left.any(plate => plate.begun < @changes[at].stamp) { return :older_plate_goes_on }
   if left.any(plate => lost.all(stale => plate.begun < stale.begun)) {

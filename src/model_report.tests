@@ -61,11 +61,16 @@ fn task(ticket: ModelTicket, station: Str) -> Text? {
   "{ticket.id} {ticket.dish} {what}"
 }
 
-// The reason that's given is the change that no plate outlasted.
+// The reason that's given is the change that no plate outlasted, or a drop, whichever came last.
 fn remake(ticket: ModelTicket) -> Text? {
   if ticket.status() != "remake" { return none }
-  at = ticket.outcomes().find(:still_to_make) else panic("a remake has a reason")
-  "{ticket.id} {ticket.dish} at {ticket.station}, since {change_text(ticket.changes[at])}"
+  var reasons = ticket.plates.filter_map(plate => (try plate.dropped, "{plate.station} dropped it"))
+  if ticket.outcomes().find(:still_to_make) is some(at) {
+    reasons.push((ticket.changes[at].stamp, change_text(ticket.changes[at])))
+  }
+
+  (_, reason) = reasons.max_by(((stamp, _)) => stamp) else panic("a remake has a reason")
+  "{ticket.id} {ticket.dish} at {ticket.station}, since {reason}"
 }
 
 fn ready(ticket: ModelTicket) -> Text? {
@@ -140,5 +145,6 @@ fn progress(ticket: ModelTicket, plate: ModelPlate) -> List<Text> {
   if plate.servings.first() is some(serving) { lines.push("served by {serving.node}") }
   if not plate.returns.is_empty() { lines.push("returned") }
   if plate.is_binned { lines.push("binned") }
+  if plate.dropped is not none { lines.push("dropped") }
   lines
 }
