@@ -434,3 +434,100 @@ test "dropping a spoiled plate bins it, and the change is the reason for the rem
 
     """
 }
+
+test "a drop that crossed a serving counts for nothing once the serving is known" {
+  input = """
+    servers ann bo
+    stations grill oven
+    ann: order melt at grill cheese=swiss
+    sync
+    grill: start ann-1
+    grill: finish ann-1
+    sync
+    disconnect grill
+    grill: drop ann-1
+    ann: serve ann-1
+    sync
+    show
+    connect grill
+    sync
+    tickets bo
+    """
+  expect played(input) == """
+    ann: ordered ann-1, melt at grill: cheese=swiss
+    grill: started ann-1: cheese=swiss
+    grill: finished ann-1
+    grill: dropped ann-1
+    ann: served ann-1 from grill
+    As known at grill
+      Queue at grill:
+        ann-1  melt  start cheese=swiss
+      Remakes required:
+        ann-1  melt  at grill, since grill dropped it
+      Ready to serve: none
+      Served wrong: none
+      Tickets: waiting 0, cooking 0, ready 0, served 0, remake 1, cancelled 0
+      Changes: update 0, remake 0, waste 0
+      Spare dishes: 0
+      Wasted dishes: 1 (melt 1)
+    As known at oven
+      Queue at oven: none
+      Remakes required: none
+      Ready to serve: none
+      Served wrong: none
+      Tickets: waiting 0, cooking 0, ready 0, served 1, remake 0, cancelled 0
+      Changes: update 0, remake 0, waste 0
+      Spare dishes: 0
+      Wasted dishes: 0
+    Tickets at bo
+      ann-1, melt at grill, cheese=swiss: served
+        plate at grill: fills the order
+          started cheese, seeing cheese=swiss
+          finished
+          served by ann
+    As known at grill, oven
+      Queue at grill: none
+      Queue at oven: none
+      Remakes required: none
+      Ready to serve: none
+      Served wrong: none
+      Tickets: waiting 0, cooking 0, ready 0, served 1, remake 0, cancelled 0
+      Changes: update 0, remake 0, waste 0
+      Spare dishes: 0
+      Wasted dishes: 0
+
+    """
+}
+
+test "of a drop and a change that cross, the later by the clocks is the reason for the remake" {
+  (error, reason) = each((0, "ann asked for cheese=none"), (100, "oven dropped it"))
+  input = """
+    servers ann
+    stations grill oven
+    ann: order melt at grill cheese=swiss
+    sync
+    grill: start ann-1
+    oven: start ann-1
+    sync
+    clock oven {error}
+    oven: drop ann-1
+    ann: change ann-1 cheese=none
+    sync
+    """
+  expect played(input).contains("ann-1  melt  at grill, since {reason}\n")
+}
+
+test "the latest drop is named, even if its plate was begun first" {
+  input = """
+    servers ann
+    stations grill oven
+    ann: order melt at grill cheese=swiss
+    sync
+    grill: start ann-1
+    oven: start ann-1
+    oven: drop ann-1
+    grill: drop ann-1
+    sync
+    """
+  expect played(input).contains("ann-1  melt  at grill, since grill dropped it\n")
+}
