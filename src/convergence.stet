@@ -263,11 +263,27 @@ pub proof fn serving_and_work_merge_in_either_order(
 
   claim worked(served(ticket, serving), progress) == served(worked(ticket, progress), serving)
 
-  plates_after(ticket, progress)
-  plates_after(served(ticket, serving), progress)
-  plates_after_serving(ticket, serving)
-  plates_after_serving(worked(ticket, progress), serving)
-  same_plates(worked(served(ticket, serving), progress), served(worked(ticket, progress), serving))
+  a = worked(served(ticket, serving), progress)
+  b = served(worked(ticket, progress), serving)
+  if ticket.plate_at(progress.stamp.node) is some(at) {
+    // The work begins no plate, so each keeps its position.
+    prove every position, plate in a.plates { plate == b.plates[position] } by {
+      cases ticket.plates[at].begun == serving.plate
+    }
+  } else if progress.work == :start {
+    prove served(ticket, serving).plate_at(progress.stamp.node) is none
+    prove progress.stamp != serving.plate
+    plates_after(ticket, progress)
+    plates_after(served(ticket, serving), progress)
+    plates_after_serving(ticket, serving)
+    plates_after_serving(worked(ticket, progress), serving)
+    prove every plate in a.plates { b.plates.has(plate) } by { cases plate.begun == progress.stamp }
+    prove every plate in b.plates { a.plates.has(plate) } by { cases plate.begun == progress.stamp }
+    same_plates(a, b)
+  } else {
+    prove served(ticket, serving).plate_at(progress.stamp.node) is none
+    prove every position, plate in a.plates { plate == b.plates[position] }
+  }
 }
 
 proof fn plates_after_serving(ticket: Ticket, serving: Serving) {
