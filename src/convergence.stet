@@ -341,6 +341,4 @@ pub proof fn a_dropped_dish_is_queued_again(ticket: Ticket, progress: Progress) 
 
   claim worked(ticket, progress).status() == :remake
   claim cook.task(worked(ticket, progress), ticket.station) is not none
-
-  a_drop_loses_only_its_own_plate(ticket, progress)
 }
