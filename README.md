@@ -35,6 +35,7 @@ A script has a command on each line, and `#` begins a comment, even inside a wor
 | `bo: change ann-1 toppings=none`, `bo: cancel ann-1` | Changes some steps, or cancels the dish. |
 | `grill: start ann-1` | Starts the dish's next step, as that screen shows it. |
 | `grill: finish ann-1`, `grill: bin ann-1` | Finishes the dish, or throws away a spoiled plate. |
+| `grill: drop ann-1` | Throws away that station's plate after an accident, finished or not. Another good plate takes over, or else the dish is remade. If the screen shows the plate as spoiled, it's just a `bin`. If a server who hadn't heard of it serves the plate, the drop counts for nothing. |
 | `ann: serve ann-1` | Takes the guest the plate that fills the order, if that handheld shows the dish as ready. The ticket is then closed while the guest has a good plate. |
 | `ann: return ann-1` | Takes back every plate that the handheld knows the guest has. It counts as a change that spoils those plates. |
 | `wait 5` | Runs the network for 5 ticks. With no faults, news takes 2. |
@@ -57,18 +58,20 @@ In src/, `revision`, `version`, `plate`, `ticket`, `fate`, `verdict` and `cook` 
 Proved, for any one node's copy of a ticket:
 - Its latest instruction for each step is from the last change that names that step, or else from the order. A cancellation leaves the instructions alone, and the dish is cancelled exactly when one is listed.
 - A change comes after those that its handheld had seen on that ticket. Unless one of those holds it back, it comes before any with a later clock.
-- A dish is ready or served exactly when it isn't cancelled, and a finished plate that's neither binned nor returned has every step made to those instructions. It's served exactly when such a plate has been served.
-- A serving changes only its own plate, which leaves any bin and counts under its earliest serving. A plate is returned exactly when a listed return names it.
+- A dish is ready or served exactly when it isn't cancelled, and a finished plate that isn't binned, dropped or returned has every step made to those instructions. It's served exactly when such a plate has been served.
+- A serving changes only its own plate, which is then neither binned nor dropped, and counts under its earliest serving. A plate is returned exactly when a listed return names it.
 - A change to steps that no plate has started leaves the ticket's status as it was, and is judged an update while they're unstarted. It spoils no plate that hasn't reached those steps.
 - A ready or served dish has exactly one plate that fills the order. That's the first right plate to be served, or else the first to be finished, and every other right one is spare. No news of cooking changes which plate fills a served order.
-- Which change or return each plate is blamed on, and whether that's a remake or waste, follow the rules in NOTES.md. A change is an update unless it's blamed for a plate that can't be used, a cancellation is never a remake, and nothing is a remake while the first plate can still be used.
-- A dish that isn't ready, served or cancelled gives one station a task, which the cooking rules allow. No second station is asked to cook it, but any may take it on. A cook is told to bin a plate exactly when it's on their counter and can't be used, and no task is for a served plate.
+- A drop wastes the plate on its station's counter, and leaves its cook nothing to bin. It changes no other plate, and nothing that the guest asked for. If no other plate can be used and the dish isn't cancelled, it's then a remake, with a task at the station that the order names.
+- Which change or return each plate is blamed on, and whether that's a remake or waste, follow the rules in NOTES.md, which leave out dropped plates. A change is an update unless it's blamed for a plate that can't be used, a cancellation is never a remake, and nothing is a remake while the first plate can still be used.
+- A dish that isn't ready, served or cancelled gives one station a task, which the cooking rules allow. No second station is asked to cook it, but any may take it on. A cook is told to bin a plate exactly when it's on their counter and can't be used, is never told to drop one, and has no task for a served plate.
 - If it could take either of two pieces of news, it can take both, and the whole ticket is the same in either order. Each may be a change, a cancellation, a serving, a return or a cook's work, so long as they aren't the same station's work. That leaves out a serving that crosses a second finish of one plate, which the cooking rules never allow.
 
 Proved, for any one device:
 - Its queue has each of its tickets' tasks once, oldest order first, and nothing else. So a station's queue has every open order that its own copy makes it responsible for.
 - Its list of dishes to serve has each ready dish once, oldest order first, and nothing else.
 - It serves only a ready dish, with the plate that fills the order. Its return names just the plates that it knows the guest has. It allows no change, cancellation, start or finish on a served ticket.
+- A station may drop just the plate on its counter. That's recorded as a bin exactly when its screen asks for one.
 - While it's running, all that it knows is a replay of its disk, so a restart that finishes gives back what it had. The disk never loses anything.
 - It has a ticket for each order on its disk and no other, and each lists just the changes, cancellations and returns that the disk has for it.
 - It calls out the counts of what's on its disk, and answers with just the events there that the caller lacks. If it's still up after hearing news, it has saved all of it.
@@ -78,9 +81,9 @@ The proofs stop at one device, and at two pieces of news. Apart from the queue a
 
 Only tested, mostly against a plain model under loss, repeats, reordering, splits, crashes and wrong clocks:
 - Every event reaches every node once, after its causes. Nodes with the same events have the same tickets, and so pick the same plate and the same station.
-- A ticket's plates are the cooking and the servings that are on the disk, every wasted plate is blamed on something, and a restart never panics.
+- A ticket's plates are the cooking and the servings that are on the disk, every wasted plate was dropped or is blamed on something, and a restart never panics.
 - A change that reached each cook before they began its steps stays an update once they're cooked. One that leaves no usable plate isn't called waste until one of them is usable again.
-- Which unfinished plate leads, where a ready dish is said to be, the rows of "Served wrong", and the tallies.
+- Which unfinished plate leads, where a ready dish is said to be, the reason that's given for a remake, the rows of "Served wrong", and the tallies.
 - `simulate --finish` leaves every ticket served or cancelled, with nothing served wrong.
 - The words of the stations' report and of a device's tickets, which are compared with the model line by line. Their columns, scripts and exit codes are tested by examples.
 
