@@ -57,31 +57,36 @@ In src/, `revision`, `version`, `plate`, `ticket`, `fate`, `verdict` and `cook` 
 ## What's proved, and what's tested
 Proved, for any one node's copy of a ticket:
 - Its latest instruction for each step is from the last change that names that step, or else from the order. A cancellation leaves the instructions alone, and the dish is cancelled exactly when one is listed.
-- A change comes after those that its handheld had seen on that ticket. Unless one of those holds it back, it comes before any with a later clock.
+- Changes are ordered by their handhelds' clocks, except that each comes after those that its handheld had seen on that ticket.
 - A dish is ready or served exactly when it isn't cancelled, and a finished plate that isn't binned, dropped or returned has every step made to those instructions. It's served exactly when such a plate has been served.
-- A serving changes only its own plate, which is then neither binned nor dropped, and counts under its earliest serving. A plate is returned exactly when a listed return names it.
+- A serving changes only its own plate, and overrides a bin or a drop of that plate, even an earlier one. A plate that's served twice counts under the first serving. A plate is returned exactly when a listed return names it.
 - A change to steps that no plate has started leaves the ticket's status as it was, and is judged an update while they're unstarted. It spoils no plate that hasn't reached those steps.
 - A ready or served dish has exactly one plate that fills the order. That's the first right plate to be served, or else the first to be finished, and every other right one is spare. No news of cooking changes which plate fills a served order.
-- A drop wastes the plate on its station's counter, and leaves its cook nothing to bin. It changes no other plate, and nothing that the guest asked for. If no other plate can be used and the dish isn't cancelled, it's then a remake, with a task at the station that the order names.
+- Unless a serving overrides it, a drop wastes the plate on its station's counter, and leaves its cook nothing to bin. It changes no other plate, and nothing that the guest asked for. If no other plate can be used and the dish isn't cancelled, it's then a remake, with a task at the station that the order names.
 - Which change or return each plate is blamed on, and whether that's a remake or waste, follow the rules in NOTES.md, which leave out dropped plates. A change is an update unless it's blamed for a plate that can't be used, a cancellation is never a remake, and nothing is a remake while the first plate can still be used.
 - A dish that isn't ready, served or cancelled gives one station a task, which the cooking rules allow. No second station is asked to cook it, but any may take it on. A cook is told to bin a plate exactly when it's on their counter and can't be used, is never told to drop one, and has no task for a served plate.
-- If it could take either of two pieces of news, it can take both, and the whole ticket is the same in either order. Each may be a change, a cancellation, a serving, a return or a cook's work, so long as they aren't the same station's work. That leaves out a serving that crosses a second finish of one plate, which the cooking rules never allow.
+- Two pieces of news that cross give the same ticket, whichever arrives first. Each may be a change, a cancellation, a serving, a return or any work that the cooking rules allow, so long as they aren't both one station's work.
 
 Proved, for any one device:
 - Its queue has each of its tickets' tasks once, oldest order first, and nothing else. So a station's queue has every open order that its own copy makes it responsible for.
 - Its list of dishes to serve has each ready dish once, oldest order first, and nothing else.
-- It serves only a ready dish, with the plate that fills the order. Its return names just the plates that it knows the guest has. It allows no change, cancellation, start or finish on a served ticket.
-- A station may drop just the plate on its counter. That's recorded as a bin exactly when its screen asks for one.
+- Its rules let a server serve only a ready dish, with the plate that fills the order, and return just the plates that the guest is known to have. They allow no change, cancellation, start or finish on a served ticket.
+- Its rules let a cook drop just the plate on their counter. That counts as a bin exactly when their screen asks for one.
 - While it's running, all that it knows is a replay of its disk, so a restart that finishes gives back what it had. The disk never loses anything.
 - It has a ticket for each order on its disk and no other, and each lists just the changes, cancellations and returns that the disk has for it.
 - It calls out the counts of what's on its disk, and answers with just the events there that the caller lacks. If it's still up after hearing news, it has saved all of it.
-- Unless it's down or the power fails, it confirms every action that the rules allow. What's confirmed is on its disk, records what was asked, and sorts after all that it had heard. A cooking step records the version on its screen.
+- Unless it's down or the power fails, it confirms every action that its rules allow, and records it as asked, after all that it had heard. A cooking step records the version on its screen. Whatever it confirms is on its disk.
+
+"First" and "oldest" go by the times that devices put on events. After a wrong clock, that may not be the order in which things really happened.
 
 The proofs stop at one device, and at two pieces of news. Apart from the queue and the either-order rule, they say nothing of a call that panics. The queue's proofs also assume claims that Stet's library doesn't prove.
 
 Only tested, mostly against a plain model under loss, repeats, reordering, splits, crashes and wrong clocks:
 - Every event reaches every node once, after its causes. Nodes with the same events have the same tickets, and so pick the same plate and the same station.
-- A ticket's plates are the cooking and the servings that are on the disk, every wasted plate was dropped or is blamed on something, and a restart never panics.
+- A device applies each start, finish, bin, drop and serving on its disk to its copy of the ticket. All that's proved above about plates relies on this.
+- A device refuses the actions that its rules don't allow.
+- A save that's cut off by a crash keeps just its first events, and a restart never panics.
+- Every wasted plate was dropped or is blamed on something.
 - A change that reached each cook before they began its steps stays an update once they're cooked. One that leaves no usable plate isn't called waste until one of them is usable again.
 - Which unfinished plate leads, where a ready dish is said to be, the reason that's given for a remake, the rows of "Served wrong", and the tallies.
 - `simulate --finish` leaves every ticket served or cancelled, with nothing served wrong.
