@@ -36,3 +36,66 @@ The owner has already decided these, and they behave as NOTES.md says:
 - A dish that the oven took on before it went down is in no running station's queue.
 - Of two changes that cross, the later loses if its handheld's clock is slow.
 - After one fast clock, a plate that was finished second can fill the order.
+
+## 2027-01-07, second review, of da53e50
+**No bug found.** This review looked where the first didn't: at verdicts, several tickets at once, and mistakes that a script's reader lets through. The first review's four questions are still open.
+
+### What was tried
+- 10,000 random scripts with two tickets of two steps each, some with crossing news and splits. On the first ticket, no more changes were blamed than plates were wasted, spoiled food was always blamed on some change, no more remakes were counted than were made or required, and a change named in "Remakes required" was always judged a remake.
+- The same scripts, with one thing altered that shouldn't matter: a restart after every line, other names for the devices, every clock 5,000 ahead, or no action on the other ticket. The answers stayed the same.
+- In 3,937 of them, the dropped plates could be erased from the script without changing another action's outcome. No verdict changed, as the ticket for `drop` asks.
+- The 8 cases of the earlier ticket for serving, from the history, which all still match.
+- Names that resemble commands or tickets (`show`, `at`, `saving`, `ann-1`, `:`), two scripts joined, the output piped back in, closed input and output, and options at and past their limits.
+- Size: 10,000 changes, 3,000 drops or 1,000 returns of one dish, 1,000 `show`s, and `wait 86400` (each under a second). 4,000 orders took 5 s, and 1,000 with `--loss 0 --repeat 100 --delay 100 --finish` took 16 s. 1,000 changes to one dish, with the clock set further back before each, took 800 MB, but no real kitchen would do that.
+
+### For the owner to decide
+Nothing in SPEC.md, README.md or NOTES.md rules these out, but each could hurt a user. Worst first.
+
+1. **Two choices that aren't parted by a plain space or a tab are read as one, and the second is lost.**
+
+       servers ann
+       stations grill
+       ann: order salad at grill dressing=oil nuts=yes
+       ann: change ann-1 dressing=none,nuts=none
+       sync
+       grill: start ann-1
+       grill: start ann-1
+       grill: finish ann-1
+
+   The change is confirmed, with the dressing `none,nuts=none`. The cook is told `nuts=yes`, and the salad is ready to serve. The same happens with a no-break space (U+00A0) in place of the comma, as in pasted text, and then the confirmation looks just like the right one. One at the end of `size=cup` makes it a different choice, and spoils a good plate. This isn't listed as a bug because a choice may fairly be any word. Should a second `=` in a word, or a Unicode space, be a mistake in the script?
+2. **A wrong plate can't be taken back by itself once its remake is served.**
+
+       servers ann bo
+       stations grill oven
+       ann: order salad at grill nuts=yes
+       sync
+       grill: start ann-1
+       grill: finish ann-1
+       sync
+       bo: change ann-1 nuts=none
+       ann: serve ann-1
+       sync
+       grill: start ann-1
+       grill: finish ann-1
+       sync
+       bo: serve ann-1
+       sync
+
+   The guest still has the salad with nuts, but the report says `Served wrong: none`. `ann: return ann-1` then wastes the good salad too, and queues a third. Both follow the ticket for serving. Should a server be able to take back just the wrong plate?
+3. **A device is there from the script's first line, wherever it's declared.**
+
+       servers ann
+       stations grill
+       disconnect grill
+       ann: order soup at grill size=cup
+       sync
+       crash ann
+       connect grill
+       sync
+       grill: start ann-1
+       stations oven
+
+   The grill starts the soup, because the oven passed the order on before it was declared. Without the last line, the start is refused. So a script that's meant to add a screen in mid-shift tests something else, with no warning. README.md says "for the whole script" only of `seed`. Should a late declaration be refused, or documented?
+4. **A script whose lines end in CR alone is skipped if it begins with a comment.** `tr '\n' '\r' < examples/toppings.txt | tmp/main run` prints nothing and exits with 0. Should a control character in a comment be a mistake, as it is elsewhere?
+
+One more case bears on the first review's question 1. The grill drops a ready soup, and Ann, who is disconnected, serves it. The grill remakes it, and Bo serves the remake. Once Ann reconnects, the dropped plate "fills the order", and the one that the guest really got is "spare".
