@@ -1,0 +1,51 @@
+// Whole scripts that could be misread, with all that they print.
+import ./helpers { played }
+import ./script { Mistake }
+
+test "two choices that are joined by a comma are a mistake" {
+  input = """
+    servers ann bo
+    stations grill oven
+    ann: order salad at grill dressing=oil nuts=yes
+    ann: change ann-1 dressing=none,nuts=none
+    sync
+    """
+  expect played(input) fails Mistake {
+    line_number: 4,
+    message: "expected NAME=VALUE, and not dressing=none,nuts=none",
+  }
+}
+
+test "a pasted space parts choices, and a comma doesn't" {
+  input = """
+    servers ann bo
+    stations grill oven
+    ann: order salad at grill dressing=oil,lemon\u{3000}nuts=yes
+    sync
+    grill: start ann-1
+    ann: change ann-1 dressing=oil,lemon\u{a0}nuts=none\u{a0}
+    sync
+    grill: start ann-1
+    grill: finish ann-1
+    sync
+    """
+  expect played(input) == """
+    ann: ordered ann-1, salad at grill: dressing=oil,lemon nuts=yes
+    grill: started ann-1: dressing=oil,lemon
+    ann: changed ann-1: dressing=oil,lemon nuts=none
+    grill: started ann-1: nuts=none
+    grill: finished ann-1
+    As known at grill, oven
+      Queue at grill: none
+      Queue at oven: none
+      Remakes required: none
+      Ready to serve:
+        ann-1  salad  at grill
+      Served wrong: none
+      Tickets: waiting 0, cooking 0, ready 1, served 0, remake 0, cancelled 0
+      Changes: update 1, remake 0, waste 0
+      Spare dishes: 0
+      Wasted dishes: 0
+
+    """
+}
