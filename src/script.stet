@@ -102,6 +102,12 @@ fn Script.incident(self, words: [Str]) -> Incident {
 }
 
 fn parse_choices(words: [Str]) -> Choices {
+  // Each word is one step, and no other step is hidden in it.
+  claim if succeeds {
+    result.size == words.size
+      and every step, choice in result { not step.has('=') and not choice.has('=') }
+  }
+
   var choices = Map<Text, Text>()
   for word in words {
     (name, rest) = word.cut('=')

@@ -1,3 +1,4 @@
+import unicode
 import ./helpers { choices }
 
 fn parse_line(line: Str) -> Command {
@@ -100,4 +101,37 @@ test "every kind of line is written as it was read" {
 
     """
   expect write(parse(text)) == text
+}
+
+// Reads these choices as an order's, and again as a change's. Returns none if they're refused.
+fn read_choices(text: Str) -> Choices? {
+  action = each("order soup at grill", "change ann-1")
+  command = parse_line("ann: {action} {text}") catch _ { return none }
+  match command {
+    :act(_, :order(order)) => order.choices
+    :act(_, :change(_, named)) => named
+    else => panic("the line is an order or a change")
+  }
+}
+
+test "each STEP=CHOICE is read as its own step, or the script is refused" (gaps: [Text; 2]) {
+  text = "a=1{gaps[0]}b=2{gaps[1]}c=3".replace("#", "")
+  found = read_choices(text) else return
+  expect found.size == text.count("=")
+}
+
+test "every space separator parts words as a plain space does" {
+  plain = " servers ann bo \nstations  grill\nann: order soup at grill a=1 b=2 \n \nwait 3"
+  spaces = List
+    .filled_by(0x110000, code => code)
+    .filter_map(code => Char.of(u32(code)))
+    .filter(c => unicode.category(c) == :space_separator)
+  expect spaces.has('\u{a0}') and spaces.has('\u{3000}')
+  for space in spaces { expect parse(plain.replace(" ", "{space}")) == parse(plain) }
+}
+
+test "any other character that can be printed is kept in its step or choice" (drawn: Char) {
+  c = each(drawn, ',', ';', '\u{200b}', '\u{feff}', '\u{ff1d}')
+  if c is '=' | '#' or c.is_unsafe_to_print() or unicode.category(c) == :space_separator { return }
+  expect read_choices("a{c}b=1{c}2{c}") == Map.of_pairs<Text, Text>([("a{c}b", "1{c}2{c}")])
 }
