@@ -28,6 +28,8 @@ It exits with 1 for a mistake in a script, 2 for a wrong option or a script that
 ## Scripts
 A script has a command on each line, and `#` begins a comment, even inside a word. Messages only move during `wait` and `sync`.
 
+Words are parted by tabs and by any Unicode space separator, such as a no-break space. A choice with a second `=`, as in `dressing=none,nuts=none`, is a mistake. Nothing else is guessed: choices are compared exactly, commas and invisible characters included, so `dressing=oil,lemon` is one choice.
+
 | Line | What it does |
 |-|-|
 | `servers ann bo`, `stations grill oven` | Declares handhelds and screens. |

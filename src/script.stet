@@ -1,5 +1,6 @@
 // Reads and writes a script, which sets up a kitchen and says what happens in it. README.md has the
 // language.
+import unicode
 import ./kitchen { Incident, Roster }
 import ./node { Action, Role }
 import ./ticket { Order, Work }
@@ -33,7 +34,7 @@ fn Script.add_line(edit self, line: Str) {
     fail invalid("it has a control character")
   }
 
-  words = line.words().list()
+  words = unicode.words(line)
   match words {
     [] => {}
     ["seed", number] => @seed = number.to_u64() else fail invalid("a seed is a whole number")
@@ -108,21 +109,32 @@ fn parse_choices(words: [Str]) -> Choices {
       and every step, choice in result { not step.has('=') and not choice.has('=') }
   }
 
-  var choices = Map<Text, Text>()
+  pairs = parse_pairs(words)
+  for step, choice in pairs {
+    if choice.has('=') { fail not_a_pair("{step}={choice}") }
+  }
+
+  pairs
+}
+
+fn parse_pairs(words: [Str]) -> Map<Text, Text> {
+  var pairs = Map<Text, Text>()
   for word in words {
     (name, rest) = word.cut('=')
     value = rest else ""
-    if name.is_empty() or value.is_empty() { fail invalid("expected NAME=VALUE, and not {word}") }
-    if choices.has(name) { fail invalid("{name} is given twice") }
-    choices[name] = value
+    if name.is_empty() or value.is_empty() { fail not_a_pair(word) }
+    if pairs.has(name) { fail invalid("{name} is given twice") }
+    pairs[name] = value
   }
 
-  choices
+  pairs
 }
+
+fn not_a_pair(word: Str) -> Invalid { invalid("expected NAME=VALUE, and not {word}") }
 
 fn parse_faults(words: [Str]) -> Faults {
   var faults = Faults {}
-  for name, value in parse_choices(words) {
+  for name, value in parse_pairs(words) {
     count = parse_count(value)
     match name {
       "loss" => faults.loss = Loss.of(count) else fail invalid("loss is from 0 to 99")

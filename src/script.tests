@@ -56,12 +56,14 @@ test mistake_in {
   "ann: order soup at grill"   => "expected order DISH at STATION STEP=CHOICE..."
   "ann: change ann-1"          => "expected change TICKET STEP=CHOICE..."
   "ann: change ann-1 a="       => "expected NAME=VALUE, and not a="
+  "ann: change ann-1 a==1"     => "expected NAME=VALUE, and not a==1"
   "ann: change ann-1 a=1 a=2"  => "a is given twice"
   "ann: serve"                 => "expected serve TICKET"
   "ann: return ann-1 ann-2"    => "expected return TICKET"
   "wireless loss=100"          => "loss is from 0 to 99"
   "wireless repeat=101"        => "repeat is from 0 to 100"
   "wireless fog=1"             => "expected loss, repeat or delay, and not fog"
+  "wireless loss=1,delay=2"    => "expected a number from 0 to 2^56, and not 1,delay=2"
   "wait -1"                    => "expected a number from 0 to 2^56, and not -1"
   "clock ann 2147483648"       => "expected a number from -2^31 to 2^31 - 1, and not 2147483648"
   "seed x"                     => "a seed is a whole number"
