@@ -67,7 +67,8 @@ test "a change that crossed the serving is remade, with no plate to bin" {
       Queue at oven: none
       Remakes required: none
       Ready to serve: none
-      Served wrong: none
+      Served wrong:
+        ann-1  burger  served by ann with toppings=onion
       Tickets: waiting 0, cooking 0, ready 0, served 1, remake 0, cancelled 0
       Changes: update 0, remake 1, waste 0
       Spare dishes: 0
@@ -583,6 +584,92 @@ test "a return spoils only the plates that its handheld knew of" {
       Changes: update 0, remake 0, waste 1
       Spare dishes: 0
       Wasted dishes: 1 (melt 1)
+
+    """
+}
+
+test "a wrong plate stays listed once its remake is served, and is returned by itself" {
+  input = """
+    servers ann bo
+    stations grill oven
+    ann: order salad at grill nuts=yes
+    sync
+    grill: start ann-1
+    grill: finish ann-1
+    sync
+    bo: change ann-1 nuts=none
+    ann: serve ann-1
+    sync
+    grill: start ann-1
+    grill: finish ann-1
+    sync
+    bo: serve ann-1
+    sync
+    show
+    ann: return ann-1
+    sync
+    tickets bo
+    show
+    ann: return ann-1
+    sync
+    """
+  expect played(input) == """
+    ann: ordered ann-1, salad at grill: nuts=yes
+    grill: started ann-1: nuts=yes
+    grill: finished ann-1
+    bo: changed ann-1: nuts=none
+    ann: served ann-1 from grill
+    grill: started ann-1: nuts=none
+    grill: finished ann-1
+    bo: served ann-1 from grill
+    As known at grill, oven
+      Queue at grill: none
+      Queue at oven: none
+      Remakes required: none
+      Ready to serve: none
+      Served wrong:
+        ann-1  salad  served by ann with nuts=yes
+      Tickets: waiting 0, cooking 0, ready 0, served 1, remake 0, cancelled 0
+      Changes: update 0, remake 1, waste 0
+      Spare dishes: 0
+      Wasted dishes: 1 (salad 1)
+    ann: returned ann-1
+    Tickets at bo
+      ann-1, salad at grill, nuts=none: served
+        bo asked for nuts=none: remake
+        ann returned it: update
+        plate at grill: wasted
+          started nuts, seeing nuts=yes
+          finished
+          served by ann
+          returned
+        plate at grill: fills the order
+          started nuts, seeing nuts=none
+          finished
+          served by bo
+    As known at grill, oven
+      Queue at grill: none
+      Queue at oven: none
+      Remakes required: none
+      Ready to serve: none
+      Served wrong: none
+      Tickets: waiting 0, cooking 0, ready 0, served 1, remake 0, cancelled 0
+      Changes: update 1, remake 1, waste 0
+      Spare dishes: 0
+      Wasted dishes: 1 (salad 1)
+    ann: returned ann-1
+    As known at grill, oven
+      Queue at grill:
+        ann-1  salad  start nuts=none
+      Queue at oven: none
+      Remakes required:
+        ann-1  salad  at grill, since ann returned it
+      Ready to serve: none
+      Served wrong: none
+      Tickets: waiting 0, cooking 0, ready 0, served 0, remake 1, cancelled 0
+      Changes: update 1, remake 2, waste 0
+      Spare dishes: 0
+      Wasted dishes: 2 (salad 2)
 
     """
 }
