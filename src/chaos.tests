@@ -8,6 +8,7 @@ import ./device { Device }
 import ./event { Event }
 import ./helpers { choices }
 import ./kitchen { Incident, Kitchen }
+import ./model { ModelTicket }
 import ./node { Action, Node, Role }
 import ./ticket { Order, Work }
 import ./wireless { Faults }
@@ -131,4 +132,63 @@ test "a restart at any moment gives back the node that was running" (seed: u64) 
       if device.node is some(node) { expect running(restarted) == node }
     }
   }
+}
+
+// Cooks and serves one dish again and again between syncs, so that its guest gets several plates.
+fn Chaos.move_at_table(edit self) {
+  server = @pick("ann bo")
+  station = @pick("grill oven")
+  match @rng.below(100) {
+    0 => @act(server, :cancel("ann-1"))
+    1..=14 => @act(server, :change("ann-1", choices(@pick("patty=a patty=b toppings=b"))))
+    15..=39 => for work in [Work.bin, :start, :start, :finish] {
+      @act(station, :work("ann-1", work))
+    }
+    40..=59 => @act(server, :serve("ann-1"))
+    60..=67 => @act(server, :take_back("ann-1"))
+    68..=75 => @act(station, :work("ann-1", :drop))
+    76..=91 => @kitchen.undergo(:sync)
+    92..=95 => @kitchen.undergo(:disconnect([server, station]))
+    else => @kitchen.undergo(:connect(names))
+  }
+}
+
+// `act` checks each return.
+test "every bad plate that a guest has is listed, and taking it back costs no other" (seed: u64) {
+  var chaos = Chaos(seed)
+  for _ in 0..20 {
+    for _ in 0..3 { chaos.move_at_table() }
+    check_reports(chaos.kitchen)
+  }
+}
+
+// What a guest can have under "Served wrong".
+type Complaint = wrong_beside_good | two_wrong | cancelled
+
+fn has_cause(complaint: Complaint, ticket: ModelTicket) -> Bool {
+  listed = ticket.served_wrong()
+  match complaint {
+    :wrong_beside_good =>
+      ticket.status() == "served" and listed.any(plate => not ticket.is_good(plate))
+    :two_wrong => listed.count(plate => plate.made != ticket.wanted) > 1
+    :cancelled => ticket.is_cancelled and not listed.is_empty()
+  }
+}
+
+test "the histories at a table reach every complaint, and a return settles it" {
+  var reached = Set<Complaint>()
+  for seed in 0..200 {
+    var chaos = Chaos(u64(seed))
+    for _ in 0..60 { chaos.move_at_table() }
+    chaos.kitchen.undergo(:connect(names))
+    chaos.kitchen.undergo(:sync)
+    check_reports(chaos.kitchen)
+    ticket = model.replay(chaos.kitchen.devices["ann"].disk, "ann-1")
+    reached.extend(Complaint.all.filter(complaint => has_cause(complaint, ticket)))
+
+    chaos.act("ann", :take_back("ann-1"))
+    expect not running(chaos.kitchen.devices["ann"]).tickets["ann-1"].is_served_wrong()
+  }
+
+  expect Complaint.all.filter(complaint => not reached.has(complaint)).is_empty()
 }

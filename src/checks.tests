@@ -91,11 +91,14 @@ pub fn check_serving(device: Device, event: Event) {
   expect report.event_text(node, event) == "served {ticket.id} from {plate.station}"
 }
 
-// The device has just taken back every plate that it knew the guest had, and there was one.
+// The device has just taken back the plates that it listed as served wrong, or else every plate
+// that it knew the guest had, and there was one.
 pub fn check_return(device: Device, event: Event) {
   ticket = model.replay(device.disk.filter(other => other != event), event.ticket)
-  plates = ticket.plates.filter(plate => plate.is_on_table()).map(plate => plate.begun)
-  expect not plates.is_empty() and event.fact is :amended(:take_back(named), _) and named == plates
+  var plates = ticket.served_wrong()
+  if plates.is_empty() { plates = ticket.plates.filter(plate => plate.is_on_table()) }
+  :amended(:take_back(named), _) = event.fact else panic("it's a return")
+  expect not plates.is_empty() and named == plates.map(plate => plate.begun)
 }
 
 // The device has just confirmed a drop, of the plate that was on its counter.

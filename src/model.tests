@@ -122,6 +122,11 @@ pub fn ModelTicket.is_good(self, plate: ModelPlate) -> Bool {
     and plate.made == @wanted.first_items(plate.made.size)
 }
 
+// The plates on the guest's table that are wrong or cancelled.
+pub fn ModelTicket.served_wrong(self) -> List<ModelPlate> {
+  @plates.filter(plate => plate.is_on_table() and (@is_cancelled or plate.made != @wanted))
+}
+
 // The good plate that was served first, or else finished first, or else the oldest of those with
 // the most steps.
 pub fn ModelTicket.chosen(self) -> Size? {

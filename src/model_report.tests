@@ -79,8 +79,7 @@ fn ready(ticket: ModelTicket) -> Text? {
 }
 
 fn served_wrong(ticket: ModelTicket) -> List<Text> {
-  if ticket.status() == "served" { return [] }
-  ticket.plates.filter(plate => plate.is_on_table()).map(plate => {
+  ticket.served_wrong().map(plate => {
     row = "{ticket.id} {ticket.dish} served by {plate.servings[0].node}"
     if ticket.is_cancelled { return "{row}, but cancelled" }
     made = pairs(ticket.steps, plate.made)

@@ -5,7 +5,9 @@ import ./cook
 import ./event { Event, Fact, TicketId }
 import ./fate
 import ./stamp { Stamp }
-import ./ticket { Amendment, Order, Request, Ticket, Work, has_same_order, is_right }
+import ./ticket {
+  Amendment, Order, Request, Ticket, Work, has_same_order, is_right, should_come_back,
+}
 import ./version { Choices }
 
 pub type Role = server | station
@@ -93,7 +95,8 @@ pub fn Node.propose(self, action: Action, now: Int) -> Event {
       }
   }
 
-  // A return names just the plates that the guest has, and needs only that there's one.
+  // A return needs only that the guest has a plate. If any should come back, it names just those,
+  // and otherwise all that the guest has.
   claim if action is :take_back(id) {
     succeeds
         == (@role == :server
@@ -102,7 +105,7 @@ pub fn Node.propose(self, action: Action, now: Int) -> Event {
       and if succeeds {
         result.fact is :amended(:take_back(named), _)
           and @is_amendment(result, id, :take_back(named), now)
-          and every plate in @tickets[id].plates { named.has(plate.begun) == plate.is_with_guest() }
+          and is_return_for(@tickets[id], named)
       }
   }
 
@@ -207,6 +210,14 @@ spec fn Node.is_amendment(self, event: Event, id: TicketId, request: Request, no
 spec fn fills_order(ticket: Ticket, begun: Stamp) -> Bool {
   any at, plate in ticket.plates {
     plate.begun == begun and fate.lead(ticket) == at and is_right(ticket, plate)
+  }
+}
+
+spec fn is_return_for(ticket: Ticket, named: [Stamp]) -> Bool {
+  if any plate in ticket.plates { should_come_back(ticket, plate) } {
+    every plate in ticket.plates { named.has(plate.begun) == should_come_back(ticket, plate) }
+  } else {
+    every plate in ticket.plates { named.has(plate.begun) == plate.is_with_guest() }
   }
 }
 

@@ -8,7 +8,7 @@ import ./event { Event, TicketId }
 import ./kitchen { Kitchen }
 import ./node { Node, Task }
 import ./tally
-import ./ticket { Amendment, Status, Ticket }
+import ./ticket { Amendment, Status, Ticket, should_come_back }
 import ./verdict { Verdict }
 import ./version { Instruction, Version, choices_text }
 import ./wireless { Wireless }
@@ -110,6 +110,8 @@ fn ready_row(id: TicketId, ticket: Ticket) -> List<Text> {
 }
 
 fn wrong_rows(id: TicketId, ticket: Ticket) -> List<List<Text>> {
+  claim result.size == ticket.plates.count(plate => should_come_back(ticket, plate))
+
   ticket.plates
     .filter(plate => plate.is_with_guest())
     .map(plate => { [id, ticket.dish, wrong_text(ticket, plate)] })

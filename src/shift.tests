@@ -20,7 +20,7 @@ test "a finished shift has every order served or cancelled, and nothing served w
 }
 
 // Few shifts end with a dish served wrong, so this looks for some that do.
-test "finishing takes back what was served wrong" {
+test "finishing takes back what was served wrong, and nothing else" {
   var found = 0
   for seed in 0..40 {
     var shift = Shift(u64(seed), bad_wireless)
@@ -30,10 +30,11 @@ test "finishing takes back what was served wrong" {
     shift.finish()
     for id, ticket in recovered.running("bo").tickets {
       for plate in ticket.plates {
-        if not plate.is_with_guest() or ticket.status() == :served { continue }
-        found += 1
+        if not plate.is_with_guest() { continue }
+        is_wrong = not ticket.can_use(plate)
+        if is_wrong { found += 1 }
         plates = shift.running("bo").tickets[id].plates
-        expect plates.any(other => other.begun == plate.begun and other.is_returned)
+        expect plates.any(other => other.begun == plate.begun and other.is_returned == is_wrong)
       }
     }
   }

@@ -283,11 +283,8 @@ pub fn Ticket.status(self) -> Status {
   if rest.any(plate => plate.is_finished() and @can_use(plate)) { :ready } else { :cooking }
 }
 
-// Whether the guest has a plate, and none that they still want.
 pub fn Ticket.is_served_wrong(self) -> Bool {
-  claim result
-    == ((any plate in @plates { plate.served is not none and not plate.is_returned })
-      and every plate in @plates { plate.served is none or not is_right(self, plate) })
+  claim result == any plate in @plates { should_come_back(self, plate) }
 
   @plates.any(plate => plate.is_with_guest()) and @status() != :served
 }
@@ -302,6 +299,11 @@ pub spec fn is_right(ticket: Ticket, plate: Plate) -> Bool {
     and not plate.is_returned
     and plate.steps.size == ticket.latest.size
     and every at, wanted in ticket.latest { plate.steps[at][at].choice == wanted.choice }
+}
+
+// Whether the guest has a plate that they shouldn't eat, whatever else they have.
+pub spec fn should_come_back(ticket: Ticket, plate: Plate) -> Bool {
+  plate.served is not none and not plate.is_returned and not is_right(ticket, plate)
 }
 
 // Whether the plate has yet to start each step that a change names.
