@@ -13,6 +13,9 @@
 7. No cook is asked to bin or work on a plate that's known to be served, and news of cooking alone never changes which plate fills a served order.
 8. A drop never changes what the guest asked for, or loses any plate but that station's.
 9. A guest whose only good plate was dropped is back in a station's queue.
+10. Each STEP=CHOICE outside a comment is read as its own step, or the script is refused.
+11. Every plate that a guest is known to have, and that's wrong or cancelled, is under "Served wrong".
+12. Taking back such a plate never costs the guest one that isn't listed there.
 
 ## Other rules
 The owner has decided these:
@@ -42,9 +45,9 @@ And the rest:
 - Of the good plates with the guest, the first served fills the order. A plate that's served twice counts once, under the earlier server. Crossing servings are ordered as cooking is.
 - A served plate has left its station for good, so its cook may start a remake at once. A bin or a drop that crossed the serving counts for nothing.
 - A change or a cancellation that crossed a serving applies, and is judged as any other. Undoing the change makes the ticket served again.
-- A return takes back every plate that its handheld knows the guest has, right or wrong, even after a cancellation. Each is wasted for good, even if a crossing serving names it.
+- A return takes back the ticket's plates that its handheld's copy has under "Served wrong", even after a cancellation. If there are none, it takes all that it knows the guest has. Each is wasted for good, even if a crossing serving names it.
 - A return is ordered, judged and counted as a change that spoils just those plates. So returning a plate that an earlier change spoiled is an update, unless that change is later undone.
-- "Served wrong" lists the guest's plates until they're returned or the ticket is served. On a cancelled ticket it says so, and names no steps.
+- "Served wrong" lists each wrong plate until it's returned or right again, even on a served ticket. On a cancelled ticket it says so, and names no steps.
 - Verdicts and tallies follow what a node knows now, so late news can revise them.
 - "Remakes required" lists a dish until its new plate is started. Queues and lists have the oldest order first.
 - An action that's cut off by a crash isn't confirmed, but may have been saved. So `simulate --orders N`, which counts confirmed orders, may end with a few more tickets.

@@ -147,9 +147,9 @@ pub fn Node.propose(self, action: Action, now: Int) -> Event {
     }
     :take_back(id) => {
       @allow_only(:server)
-      plates = @known(id).plates.filter(plate => plate.is_with_guest())
+      plates = to_take_back(@known(id))
       if plates.is_empty() { fail Refusal.nothing_to_return }
-      (id, @amendment(id, :take_back(plates.map(plate => plate.begun)), now))
+      (id, @amendment(id, :take_back(plates), now))
     }
     :work(id, work) => {
       @allow_only(:station)
@@ -183,6 +183,15 @@ fn check_steps(ticket: Ticket, choices: Choices) {
   for step, _ in choices {
     if not ticket.latest.any(known => known.step == step) { fail Refusal.unknown_step(step) }
   }
+}
+
+// The plates that a return would name.
+fn to_take_back(ticket: Ticket) -> List<Stamp> {
+  claim is_return_for(ticket, result)
+  claim result.is_empty() == not ticket.plates.any(plate => plate.is_with_guest())
+
+  if ticket.is_served_wrong() { return ticket.served_wrong().map(plate => plate.begun) }
+  ticket.plates.filter(plate => plate.is_with_guest()).map(plate => plate.begun)
 }
 
 fn Node.amendment(self, id: Str, take request: Request, now: Int) -> Fact {

@@ -50,8 +50,7 @@ fn section(group: [read Node]) -> Text {
   out.add(listing("Remakes required", remakes.map(id => remake_row(id, tickets[id]))))
   ready = group[0].ready_to_serve()
   out.add(listing("Ready to serve", ready.map(id => ready_row(id, tickets[id]))))
-  wrong = ids.filter(id => tickets[id].is_served_wrong())
-  out.add(listing("Served wrong", wrong.flat_map(id => wrong_rows(id, tickets[id]))))
+  out.add(listing("Served wrong", ids.flat_map(id => wrong_rows(id, tickets[id]))))
 
   totals = tally.of_tickets(tickets)
   statuses = Status.all.map(status => "{status.name} {totals.statuses.get(status) else 0}")
@@ -112,9 +111,7 @@ fn ready_row(id: TicketId, ticket: Ticket) -> List<Text> {
 fn wrong_rows(id: TicketId, ticket: Ticket) -> List<List<Text>> {
   claim result.size == ticket.plates.count(plate => should_come_back(ticket, plate))
 
-  ticket.plates
-    .filter(plate => plate.is_with_guest())
-    .map(plate => { [id, ticket.dish, wrong_text(ticket, plate)] })
+  ticket.served_wrong().map(plate => { [id, ticket.dish, wrong_text(ticket, plate)] })
 }
 
 fn wrong_text(ticket: Ticket, plate: Plate) -> Text {

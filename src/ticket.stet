@@ -283,10 +283,15 @@ pub fn Ticket.status(self) -> Status {
   if rest.any(plate => plate.is_finished() and @can_use(plate)) { :ready } else { :cooking }
 }
 
+// The plates that the guest has and shouldn't, even if they have a good one too.
+pub fn Ticket.served_wrong(self) -> List<Plate> {
+  @plates.filter(plate => plate.is_with_guest() and not @can_use(plate))
+}
+
 pub fn Ticket.is_served_wrong(self) -> Bool {
   claim result == any plate in @plates { should_come_back(self, plate) }
 
-  @plates.any(plate => plate.is_with_guest()) and @status() != :served
+  not @served_wrong().is_empty()
 }
 
 // The guest's view of a plate: it's still wanted, it's finished, it's not binned, dropped or
