@@ -435,7 +435,7 @@ test "dropping a spoiled plate bins it, and the change is the reason for the rem
     """
 }
 
-test "a drop that crossed a serving counts for nothing once the serving is known" {
+test "a drop that crossed a serving wastes nothing once the serving is known, but shows" {
   input = """
     servers ann bo
     stations grill oven
@@ -485,12 +485,14 @@ test "a drop that crossed a serving counts for nothing once the serving is known
           started cheese, seeing cheese=swiss
           finished
           served by ann
+          dropped
     As known at grill, oven
       Queue at grill: none
       Queue at oven: none
       Remakes required: none
       Ready to serve: none
-      Served wrong: none
+      Served wrong:
+        ann-1  melt  served by ann, but grill dropped it
       Tickets: waiting 0, cooking 0, ready 0, served 1, remake 0, cancelled 0
       Changes: update 0, remake 0, waste 0
       Spare dishes: 0
@@ -530,4 +532,196 @@ test "the latest drop is named, even if its plate was begun first" {
     sync
     """
   expect played(input).contains("ann-1  melt  at grill, since grill dropped it\n")
+}
+
+test "a dropped plate that was served is listed until it's returned" {
+  input = """
+    servers ann bo
+    stations grill oven
+    ann: order soup at grill size=cup
+    sync
+    grill: start ann-1
+    grill: finish ann-1
+    sync
+    grill: drop ann-1
+    ann: serve ann-1
+    sync
+    tickets ann
+    show
+    ann: return ann-1
+    sync
+    tickets ann
+    """
+  expect played(input) == """
+    ann: ordered ann-1, soup at grill: size=cup
+    grill: started ann-1: size=cup
+    grill: finished ann-1
+    grill: dropped ann-1
+    ann: served ann-1 from grill
+    Tickets at ann
+      ann-1, soup at grill, size=cup: served
+        plate at grill: fills the order
+          started size, seeing size=cup
+          finished
+          served by ann
+          dropped
+    As known at grill, oven
+      Queue at grill: none
+      Queue at oven: none
+      Remakes required: none
+      Ready to serve: none
+      Served wrong:
+        ann-1  soup  served by ann, but grill dropped it
+      Tickets: waiting 0, cooking 0, ready 0, served 1, remake 0, cancelled 0
+      Changes: update 0, remake 0, waste 0
+      Spare dishes: 0
+      Wasted dishes: 0
+    ann: returned ann-1
+    Tickets at ann
+      ann-1, soup at grill, size=cup: remake
+        ann returned it: remake
+        plate at grill: wasted
+          started size, seeing size=cup
+          finished
+          served by ann
+          returned
+          dropped
+    As known at grill, oven
+      Queue at grill:
+        ann-1  soup  start size=cup
+      Queue at oven: none
+      Remakes required:
+        ann-1  soup  at grill, since ann returned it
+      Ready to serve: none
+      Served wrong: none
+      Tickets: waiting 0, cooking 0, ready 0, served 0, remake 1, cancelled 0
+      Changes: update 0, remake 1, waste 0
+      Spare dishes: 0
+      Wasted dishes: 1 (soup 1)
+
+    """
+}
+
+test "returning a dropped plate leaves the guest its remake" {
+  input = """
+    servers ann bo
+    stations grill oven
+    ann: order soup at grill size=cup
+    sync
+    grill: start ann-1
+    grill: finish ann-1
+    sync
+    disconnect ann
+    grill: drop ann-1
+    ann: serve ann-1
+    grill: start ann-1
+    grill: finish ann-1
+    sync
+    bo: serve ann-1
+    connect ann
+    sync
+    show
+    bo: return ann-1
+    sync
+    tickets ann
+    """
+  expect played(input) == """
+    ann: ordered ann-1, soup at grill: size=cup
+    grill: started ann-1: size=cup
+    grill: finished ann-1
+    grill: dropped ann-1
+    ann: served ann-1 from grill
+    grill: started ann-1: size=cup
+    grill: finished ann-1
+    bo: served ann-1 from grill
+    As known at grill, oven
+      Queue at grill: none
+      Queue at oven: none
+      Remakes required: none
+      Ready to serve: none
+      Served wrong:
+        ann-1  soup  served by ann, but grill dropped it
+      Tickets: waiting 0, cooking 0, ready 0, served 1, remake 0, cancelled 0
+      Changes: update 0, remake 0, waste 0
+      Spare dishes: 1 (soup 1)
+      Wasted dishes: 0
+    bo: returned ann-1
+    Tickets at ann
+      ann-1, soup at grill, size=cup: served
+        bo returned it: waste
+        plate at grill: wasted
+          started size, seeing size=cup
+          finished
+          served by ann
+          returned
+          dropped
+        plate at grill: fills the order
+          started size, seeing size=cup
+          finished
+          served by bo
+    As known at grill, oven
+      Queue at grill: none
+      Queue at oven: none
+      Remakes required: none
+      Ready to serve: none
+      Served wrong: none
+      Tickets: waiting 0, cooking 0, ready 0, served 1, remake 0, cancelled 0
+      Changes: update 0, remake 0, waste 1
+      Spare dishes: 0
+      Wasted dishes: 1 (soup 1)
+
+    """
+}
+
+test "a dropped plate that was served has one row, which names a wrong step first" {
+  input = """
+    servers ann bo
+    stations grill oven
+    ann: order soup at grill size=cup
+    sync
+    oven: start ann-1
+    oven: finish ann-1
+    sync
+    oven: drop ann-1
+    bo: change ann-1 size=bowl
+    ann: serve ann-1
+    sync
+    show
+    bo: change ann-1 size=cup
+    sync
+    """
+  expect played(input) == """
+    ann: ordered ann-1, soup at grill: size=cup
+    oven: started ann-1: size=cup
+    oven: finished ann-1
+    oven: dropped ann-1
+    bo: changed ann-1: size=bowl
+    ann: served ann-1 from oven
+    As known at grill, oven
+      Queue at grill:
+        ann-1  soup  start size=bowl
+      Queue at oven: none
+      Remakes required:
+        ann-1  soup  at grill, since bo asked for size=bowl
+      Ready to serve: none
+      Served wrong:
+        ann-1  soup  served by ann with size=cup
+      Tickets: waiting 0, cooking 0, ready 0, served 0, remake 1, cancelled 0
+      Changes: update 0, remake 1, waste 0
+      Spare dishes: 0
+      Wasted dishes: 1 (soup 1)
+    bo: changed ann-1: size=cup
+    As known at grill, oven
+      Queue at grill: none
+      Queue at oven: none
+      Remakes required: none
+      Ready to serve: none
+      Served wrong:
+        ann-1  soup  served by ann, but oven dropped it
+      Tickets: waiting 0, cooking 0, ready 0, served 1, remake 0, cancelled 0
+      Changes: update 2, remake 0, waste 0
+      Spare dishes: 0
+      Wasted dishes: 0
+
+    """
 }
