@@ -163,7 +163,13 @@ test "every bad plate that a guest has is listed, and taking it back costs no ot
 }
 
 // What a guest can have under "Served wrong".
-type Complaint = wrong_beside_good | two_wrong | cancelled
+type Complaint =
+  | wrong_beside_good
+  | two_wrong
+  | cancelled
+  | dropped_beside_good
+  | dropped_and_spare
+  | dropped_and_wrong
 
 fn has_cause(complaint: Complaint, ticket: ModelTicket) -> Bool {
   listed = ticket.served_wrong()
@@ -172,6 +178,12 @@ fn has_cause(complaint: Complaint, ticket: ModelTicket) -> Bool {
       ticket.status() == "served" and listed.any(plate => not ticket.is_good(plate))
     :two_wrong => listed.count(plate => plate.made != ticket.wanted) > 1
     :cancelled => ticket.is_cancelled and not listed.is_empty()
+    :dropped_beside_good => listed.any(plate => ticket.is_good(plate))
+      and ticket.plates.count(plate => plate.is_on_table()) > listed.size
+    :dropped_and_spare => any at, plate in ticket.plates {
+      listed.has(plate) and ticket.fate(at) == "spare"
+    }
+    :dropped_and_wrong => listed.any(plate => plate.was_dropped and plate.made != ticket.wanted)
   }
 }
 

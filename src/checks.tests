@@ -26,11 +26,18 @@ pub fn check_against_model(node: Node, disk: [Event]) {
     expect verdict.blames(ticket) == expected.plates.map(plate => expected.blame(plate))
     expect verdict.of_amendments(ticket).map(found => Text(found.name))
       == expected.outcomes().map(outcome => Text(outcome.verdict))
+    expect ticket.served_wrong().map(plate => plate.begun)
+      == expected.served_wrong().map(plate => plate.begun)
     check_verdicts(ticket)
     if expected.task(node.name) is some(work) { queue.push((order.ticket, work)) }
     if expected.status() == "ready" { ready.push(order.ticket) }
     fates.append(expected_fates)
   }
+
+  // Each drop that the node has heard of is on one of its plates.
+  drops = disk.filter(event => event.fact is :worked(:drop, _)).map(event => event.stamp)
+  shown = node.tickets.values().flat_map(ticket => ticket.plates.filter_map(plate => plate.dropped))
+  expect shown.sorted() == drops.sorted()
 
   expect node.queue().map(task => (task.ticket, Text(task.work.name))) == queue
   expect node.ready_to_serve() == ready

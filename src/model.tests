@@ -12,7 +12,8 @@ pub data ModelPlate {
   made: List<Text> = [],
   finished: Stamp? = none,
   is_binned: Bool = false,
-  dropped: Stamp? = none,
+  dropped: Stamp? = none,  // A drop that crossed a serving is only in `was_dropped`.
+  was_dropped: Bool = false,
   servings: List<Stamp> = [],  // The earliest is first.
   returns: List<Stamp> = [],
   seen: List<Version> = [],  // What the cook saw each time that they did something.
@@ -68,7 +69,10 @@ pub fn replay(events: [Event], id: Str) -> ModelTicket {
           :start => plate.made.push(saw[plate.made.size].choice)
           :finish => plate.finished = stamp
           :bin => plate.is_binned = true
-          :drop => plate.dropped = stamp
+          :drop => {
+            plate.dropped = stamp
+            plate.was_dropped = true
+          }
         }
       }
       :served(begun) => {
@@ -122,9 +126,11 @@ pub fn ModelTicket.is_good(self, plate: ModelPlate) -> Bool {
     and plate.made == @wanted.first_items(plate.made.size)
 }
 
-// The plates on the guest's table that are wrong or cancelled.
+// The plates on the guest's table that are wrong, cancelled or dropped.
 pub fn ModelTicket.served_wrong(self) -> List<ModelPlate> {
-  @plates.filter(plate => plate.is_on_table() and (@is_cancelled or plate.made != @wanted))
+  @plates.filter(plate => {
+    plate.is_on_table() and (@is_cancelled or plate.made != @wanted or plate.was_dropped)
+  })
 }
 
 // The good plate that was served first, or else finished first, or else the oldest of those with

@@ -82,6 +82,7 @@ fn served_wrong(ticket: ModelTicket) -> List<Text> {
   ticket.served_wrong().map(plate => {
     row = "{ticket.id} {ticket.dish} served by {plate.servings[0].node}"
     if ticket.is_cancelled { return "{row}, but cancelled" }
+    if plate.made == ticket.wanted { return "{row}, but {plate.station} dropped it" }
     made = pairs(ticket.steps, plate.made)
     wanted = pairs(ticket.steps, ticket.wanted)
     "{row} with {made.words().filter(pair => not wanted.words().has(pair)).join(" ")}"
@@ -144,6 +145,6 @@ fn progress(ticket: ModelTicket, plate: ModelPlate) -> List<Text> {
   if plate.servings.first() is some(serving) { lines.push("served by {serving.node}") }
   if not plate.returns.is_empty() { lines.push("returned") }
   if plate.is_binned { lines.push("binned") }
-  if plate.dropped is not none { lines.push("dropped") }
+  if plate.was_dropped { lines.push("dropped") }
   lines
 }

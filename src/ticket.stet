@@ -194,6 +194,11 @@ pub fn Ticket.record(edit self, work: Work, saw: Version, stamp: Stamp) {
     @plate_at(stamp.node) is some(own) and @plates[own].steps.last() == saw
   }
 
+  // No drop goes unrecorded.
+  claim if work == :drop {
+    any plate in @plates { plate.station == stamp.node and plate.dropped == stamp }
+  }
+
   // It begins a plate or moves on the one on the station's counter, and touches no other. A bin
   // or a drop that finds the counter empty does nothing.
   claim if (old self).plate_at(stamp.node) is some(own) {
@@ -308,7 +313,9 @@ pub spec fn is_right(ticket: Ticket, plate: Plate) -> Bool {
 
 // Whether the guest has a plate that they shouldn't eat, whatever else they have.
 pub spec fn should_come_back(ticket: Ticket, plate: Plate) -> Bool {
-  plate.served is not none and not plate.is_returned and not is_right(ticket, plate)
+  plate.served is not none
+    and not plate.is_returned
+    and (plate.dropped is not none or not is_right(ticket, plate))
 }
 
 // Whether the plate has yet to start each step that a change names.
@@ -336,14 +343,14 @@ pub spec fn is_moved_on(was: Plate, now: Plate, work: Work, saw: Version, stamp:
     and (if work == :drop { now.dropped == stamp } else { now.dropped == was.dropped })
 }
 
-// A served plate is neither binned nor dropped, and counts under its earliest serving.
+// A served plate isn't binned, and counts under its earliest serving. Any drop is remembered.
 pub spec fn is_taken_out(was: Plate, now: Plate, stamp: Stamp) -> Bool {
   now.station == was.station
     and now.begun == was.begun
     and now.steps == was.steps
     and now.finished == was.finished
     and now.binned is none
-    and now.dropped is none
+    and now.dropped == was.dropped
     and now.is_returned == was.is_returned
     and now.served == (if was.served is some(first) and first < stamp { first } else { stamp })
 }
