@@ -1,10 +1,10 @@
 # Notes
 
 ## Open questions about the spec
-- **Should a drop that crossed a serving of the same plate count?** The ticket for `drop` says that a dropped plate is wasted for good, and that its guest is back in a queue. But a drop is news of cooking, so rule 7 doesn't let it take a plate from a served order. Rule 7 is kept: that drop counts for nothing, as such a bin does, and a server can `return` the plate. This goes for any served plate, since one that's wrong or spare may yet come to fill the order.
+None.
 
 ## Rules that must always hold
-1. A dish is shown as ready or served only if exactly one plate fills its order, with every step made to the latest instructions that the node knows, and never returned or dropped.
+1. A dish is shown as ready or served only if exactly one plate fills its order, with every step made to the latest instructions that the node knows, and never returned or dropped. The exception is a plate whose serving crossed its drop, which may fill the order while rule 11 lists it.
 2. A change that affects only unstarted steps never causes a remake.
 3. When two stations make the same dish, exactly one fills the order and the other is recorded as spare.
 4. No guest is forgotten: in each node's copy, every ticket is served, cancelled, ready to serve or in a station's queue.
@@ -12,9 +12,9 @@
 6. Nodes that have heard the same things show the same tickets, lists and waste, in whatever order they heard them.
 7. No cook is asked to bin or work on a plate that's known to be served, and news of cooking alone never changes which plate fills a served order.
 8. A drop never changes what the guest asked for, or loses any plate but that station's.
-9. A guest whose only good plate was dropped is back in a station's queue.
+9. A guest whose only good plate was dropped is back in a station's queue, unless a serving of that plate crossed the drop. Then rule 11 lists it.
 10. Each STEP=CHOICE outside a comment is read as its own step, or the script is refused.
-11. Every plate that a guest is known to have, and that's wrong or cancelled, is under "Served wrong".
+11. Every plate that a guest is known to have, and that's wrong, cancelled or dropped, is under "Served wrong".
 12. Taking back such a plate never costs the guest one that isn't listed there.
 
 ## Other rules
@@ -25,9 +25,10 @@ The owner has decided these:
 - An order stays with a station that's down or cut off, and is in no other queue. Another cook may take it on, but no screen asks them to.
 - Naming a step changes it, even to the choice that the handheld already shows. So it can override a change that crossed it, and cause a remake.
 - A wrong clock is trusted. Of two changes that cross, one from a slow handheld loses. Once any clock has been fast, orders, cooking and servings that cross go by how much each device had heard and done, until the other clocks catch up. That can reorder a queue, and decide which plate is spare or whether a change is a remake or waste. It never makes a wrong dish ready.
-- A cook may drop the plate on their counter, finished or not, spare or not. It's wasted for good and needs no bin. If the screen shows it as spoiled, the drop is just a bin.
-- A drop isn't listed or counted as a change. Changes, cancellations and returns are judged as if the dropped plate had never been made.
-- "Remakes required" names the latest drop, unless the change or return that it would otherwise name came later, ordered as cooking is.
+- A cook may drop the plate on their counter, finished or not, spare or not. It needs no bin, and is wasted for good unless a serving crossed the drop. If the screen shows it as spoiled, the drop is just a bin.
+- A serving that crossed a drop stands. The plate's fate, the ticket's status, the queues, the verdicts, the tallies and the reason for a remake are as if there had been no drop. But `tickets` ends the plate with `dropped`, and until it's returned it's under "Served wrong", even if it fills the order or is spare.
+- A drop isn't listed or counted as a change. Changes, cancellations and returns are judged as if the dropped plate had never been made, unless it was served.
+- "Remakes required" names the latest drop of a plate that wasn't served, unless the change or return that it would otherwise name came later, ordered as cooking is.
 - The message for an unknown action names every action, and a `drop` with the wrong words gets it too.
 
 And the rest:
@@ -35,7 +36,7 @@ And the rest:
 - A change can't add or remove a step. Leaving something off is a choice, such as `cheese=none`.
 - A cancellation is final, and beats any change, cooking or serving that crosses it. It spoils every plate, so a cook who has heard of it and drops one has binned it.
 - One wrong step spoils the whole plate, and its cook has to bin it before starting again, unless it has been served. A good plate can't be binned.
-- Undoing a change saves a spoiled plate, unless it has been binned, dropped or returned.
+- Undoing a change saves a spoiled plate, unless it has been returned, or was binned or dropped and not served.
 - A spoiled plate counts as wasted at once, whether or not it's finished or binned. Spares are counted apart, and become waste if the dish is then changed or cancelled.
 - Any station may take on a dish that isn't ready or served. A new order or a remake is queued at the station that the order names.
 - Until the guest has a good plate, the one that was finished first fills the order. Until one is, the one with the most steps leads, and then the oldest. The others are spare even if unfinished. They leave their queues, but their cooks may carry on until the dish is ready.
@@ -43,11 +44,11 @@ And the rest:
 - A change that spoils a plate is waste and not a remake if an earlier plate can carry on: one that was begun before the change, or before every plate that it spoiled. It's also waste if the dish is cancelled and no plate outlasted the change. A remake counts even if its cook began it without hearing of the cancellation. Cancelling a dish that nobody has started is an update.
 - A ticket is served while the guest has a good plate, and then can't be changed, cancelled, started or finished. A spoiled plate at a station still has to be binned.
 - Of the good plates with the guest, the first served fills the order. A plate that's served twice counts once, under the earlier server. Crossing servings are ordered as cooking is.
-- A served plate has left its station for good, so its cook may start a remake at once. A bin or a drop that crossed the serving counts for nothing.
+- A served plate has left its station for good, so its cook may start a remake at once. A bin that crossed the serving counts for nothing, and so does a `drop` that printed `binned`.
 - A change or a cancellation that crossed a serving applies, and is judged as any other. Undoing the change makes the ticket served again.
 - A return takes back the ticket's plates that its handheld's copy has under "Served wrong", even after a cancellation. If there are none, it takes all that it knows the guest has. Each is wasted for good, even if a crossing serving names it.
 - A return is ordered, judged and counted as a change that spoils just those plates. So returning a plate that an earlier change spoiled is an update, unless that change is later undone.
-- "Served wrong" lists each wrong plate until it's returned or right again, even on a served ticket. On a cancelled ticket it says so, and names no steps.
+- "Served wrong" lists each wrong plate until it's returned or right again, even on a served ticket. A plate has one row, which says that the ticket is cancelled, or else names the wrong steps, or else says who dropped it.
 - Verdicts and tallies follow what a node knows now, so late news can revise them.
 - "Remakes required" lists a dish until its new plate is started. Queues and lists have the oldest order first.
 - An action that's cut off by a crash isn't confirmed, but may have been saved. So `simulate --orders N`, which counts confirmed orders, may end with a few more tickets.

@@ -37,7 +37,7 @@ Words are parted by tabs and by any Unicode space separator, such as a no-break 
 | `bo: change ann-1 toppings=none`, `bo: cancel ann-1` | Changes some steps, or cancels the dish. |
 | `grill: start ann-1` | Starts the dish's next step, as that screen shows it. |
 | `grill: finish ann-1`, `grill: bin ann-1` | Finishes the dish, or throws away a spoiled plate. |
-| `grill: drop ann-1` | Throws away that station's plate after an accident, finished or not. Another good plate takes over, or else the dish is remade. If the screen shows the plate as spoiled, it's just a `bin`. If a server who hadn't heard of it serves the plate, the drop counts for nothing. |
+| `grill: drop ann-1` | Throws away that station's plate after an accident, finished or not. Another good plate takes over, or else the dish is remade. If the screen shows the plate as spoiled, it's just a `bin`. If a server who hadn't heard of it serves the plate, the serving stands, and the plate is under "Served wrong" until it's returned. |
 | `ann: serve ann-1` | Takes the guest the plate that fills the order, if that handheld shows the dish as ready. The ticket is then closed while the guest has a good plate. |
 | `ann: return ann-1` | Takes back the ticket's plates that the handheld's copy has under "Served wrong", or all that the guest has if none is there. It counts as a change that spoils those plates. |
 | `wait 5` | Runs the network for 5 ticks. With no faults, news takes 2. |

@@ -134,21 +134,23 @@ test "a restart at any moment gives back the node that was running" (seed: u64) 
   }
 }
 
-// Cooks and serves one dish again and again between syncs, so that its guest gets several plates.
+// Cooks and serves one dish again and again in a split kitchen, so that its guest gets several
+// plates.
 fn Chaos.move_at_table(edit self) {
   server = @pick("ann bo")
   station = @pick("grill oven")
   match @rng.below(100) {
     0 => @act(server, :cancel("ann-1"))
-    1..=14 => @act(server, :change("ann-1", choices(@pick("patty=a patty=b toppings=b"))))
-    15..=39 => for work in [Work.bin, :start, :start, :finish] {
-      @act(station, :work("ann-1", work))
+    1..=10 => @act(server, :change("ann-1", choices(@pick("patty=a patty=b toppings=b"))))
+    11..=35 => {
+      for work in [Work.bin, :start, :start, :finish] { @act(station, :work("ann-1", work)) }
+      @kitchen.undergo(:sync)
     }
-    40..=59 => @act(server, :serve("ann-1"))
-    60..=67 => @act(server, :take_back("ann-1"))
-    68..=75 => @act(station, :work("ann-1", :drop))
-    76..=91 => @kitchen.undergo(:sync)
-    92..=95 => @kitchen.undergo(:disconnect([server, station]))
+    36..=60 => @act(server, :serve("ann-1"))
+    61..=68 => @act(server, :take_back("ann-1"))
+    69..=80 => @act(station, :work("ann-1", :drop))
+    81..=84 => @kitchen.undergo(:sync)
+    85..=94 => @kitchen.undergo(:disconnect([server, station]))
     else => @kitchen.undergo(:connect(names))
   }
 }

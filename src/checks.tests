@@ -46,15 +46,15 @@ pub fn check_against_model(node: Node, disk: [Event]) {
   expect totals.spare.values().sum() == fates.count(found => found == "spare")
 }
 
-// Every wasted plate is blamed on something unless it was dropped, and nothing is blamed without
+// Every wasted plate is blamed on something unless it's on the floor, and nothing is blamed without
 // such a plate.
 fn check_verdicts(ticket: Ticket) {
   verdicts = verdict.of_amendments(ticket)
   for at, cause in verdict.blames(ticket) {
-    expect (cause is none) == (ticket.can_use(ticket.plates[at]) or ticket.plates[at].is_dropped())
+    expect (cause is none) == (ticket.can_use(ticket.plates[at]) or ticket.plates[at].is_on_floor())
   }
 
-  wasted = ticket.plates.count(plate => not ticket.can_use(plate) and not plate.is_dropped())
+  wasted = ticket.plates.count(plate => not ticket.can_use(plate) and not plate.is_on_floor())
   expect verdicts.count(found => found != :update) <= wasted
   if ticket.status() == :remake and wasted > 0 { expect verdicts.has(:remake) }
   for at, amendment in ticket.amendments {

@@ -7,7 +7,7 @@ import ./plate { Plate }
 import ./revision { original }
 import ./stamp { Stamp }
 import ./ticket {
-  Amendment, Ticket, Work, is_moved_on, is_taken_back, is_taken_out, names_served_plates,
+  Amendment, Ticket, Work, is_moved_on, is_taken_back, is_taken_out, names_served_plates, plate_for,
 }
 import ./version { Version }
 
@@ -32,9 +32,16 @@ pub data Progress { work: Work, saw: Version, stamp: Stamp }
 spec fn can_record(ticket: Ticket, progress: Progress) -> Bool {
   if progress.saw.size != ticket.latest.size { return false }
   if any plate in ticket.plates { plate.begun == progress.stamp } { return false }
+  if any plate in ticket.plates {
+    plate.station == progress.stamp.node and progress.stamp < plate.begun
+  } {
+    return false
+  }
+
   at = ticket.plate_at(progress.stamp.node)
     else return progress.work == :start
-      or (progress.work is :bin | :drop and ticket.was_served_from(progress.stamp.node))
+      or (progress.work is :bin | :drop
+        and ticket.just_served_from(progress.stamp.node) is not none)
 
   match progress.work {
     :start => ticket.plates[at].steps.size < ticket.latest.size
@@ -106,7 +113,7 @@ proof fn plates_after_amendment(ticket: Ticket, amendment: Amendment) {
   }
 }
 
-// A return names only served plates, and work touches none of those.
+// A return only marks served plates, and work neither reads that mark nor serves a plate.
 proof fn returns_leave_the_work_alone(ticket: Ticket, amendment: Amendment, progress: Progress) {
   require can_amend(ticket, amendment) and can_record(ticket, progress)
 
@@ -118,12 +125,12 @@ proof fn returns_leave_the_work_alone(ticket: Ticket, amendment: Amendment, prog
   a = worked(returned, progress)
   b = amended(cooked, amendment)
   prove returned.plate_at(progress.stamp.node) == ticket.plate_at(progress.stamp.node)
-  prove every plate in ticket.plates {
-    if amendment.takes_back(plate) { plate.is_served() }
-  }
-
-  prove every plate: Plate {
-    is_left(returned, progress, plate) == is_left(ticket, progress, plate)
+  prove returned.just_served_from(progress.stamp.node)
+    == ticket.just_served_from(progress.stamp.node)
+  if progress.work != :start or ticket.plate_at(progress.stamp.node) is not none {
+    // The work begins no plate, so each keeps its position.
+    prove every position, plate in a.plates { plate == b.plates[position] }
+    return
   }
 
   prove every plate: Plate {
@@ -169,11 +176,15 @@ proof fn same_plates(a: Ticket, b: Ticket) {
   same_members_sorted(a.plates, b.plates, (x, y) => x.begun < y.begun)
 }
 
-// The plate that some work leaves on its station's counter, in its bin or on the floor.
+// The plate that some work begins or moves on, as it leaves it.
 spec fn is_left(ticket: Ticket, progress: Progress, plate: Plate) -> Bool {
   Progress { work, saw, stamp } = progress
-  at = ticket.plate_at(stamp.node) else return work == :start and plate == Plate(saw, stamp)
+  at = plate_for(ticket, work, stamp.node) else return work == :start and plate == Plate(saw, stamp)
   is_moved_on(ticket.plates[at], plate, work, saw, stamp)
+}
+
+spec fn is_worked_on(ticket: Ticket, progress: Progress, plate: Plate) -> Bool {
+  plate_for(ticket, progress.work, progress.stamp.node) is some(at) and ticket.plates[at] == plate
 }
 
 proof fn plates_after(ticket: Ticket, progress: Progress) {
@@ -182,7 +193,7 @@ proof fn plates_after(ticket: Ticket, progress: Progress) {
   claim every plate: Plate {
     worked(ticket, progress).plates.has(plate)
       == (is_left(ticket, progress, plate)
-        or (ticket.plates.has(plate) and not plate.is_at(progress.stamp.node)))
+        or (ticket.plates.has(plate) and not is_worked_on(ticket, progress, plate)))
   }
 }
 
@@ -193,6 +204,7 @@ proof fn counter_is_left_alone(ticket: Ticket, one: Progress, other: Progress) {
   claim can_record(worked(ticket, one), other)
   claim every plate: Plate {
     is_left(worked(ticket, one), other, plate) == is_left(ticket, other, plate)
+      and is_worked_on(worked(ticket, one), other, plate) == is_worked_on(ticket, other, plate)
   }
 }
 
@@ -308,9 +320,16 @@ pub proof fn cooking_leaves_a_served_order_alone(ticket: Ticket, progress: Progr
   claim worked(ticket, progress).status() == :served
   claim fate.lead(ticket) is some(was)
     and fate.lead(worked(ticket, progress)) is some(now)
-    and worked(ticket, progress).plates[now] == ticket.plates[was]
+    and is_same_but_for_a_drop(ticket.plates[was], worked(ticket, progress).plates[now], progress)
 
   plates_after(ticket, progress)
+}
+
+spec fn is_same_but_for_a_drop(was: Plate, now: Plate, progress: Progress) -> Bool {
+  now == was
+    or (progress.work == :drop
+      and was.station == progress.stamp.node
+      and is_moved_on(was, now, :drop, progress.saw, progress.stamp))
 }
 
 // However late the news is, the guest wants the same dish, and other stations keep their plates.
@@ -324,7 +343,9 @@ pub proof fn a_drop_loses_only_its_own_plate(ticket: Ticket, progress: Progress)
     if plate.is_at(progress.stamp.node) {
       not after.can_use(after.plates[at]) and after.plates[at].dropped == progress.stamp
     } else {
-      after.plates[at] == plate and after.can_use(plate) == ticket.can_use(plate)
+      (after.plates[at] == plate
+          or (plate.is_served() and is_same_but_for_a_drop(plate, after.plates[at], progress)))
+        and after.can_use(after.plates[at]) == ticket.can_use(plate)
     }
   }
 

@@ -725,3 +725,58 @@ test "a dropped plate that was served has one row, which names a wrong step firs
 
     """
 }
+
+test "a drop that's heard after the serving marks the plate that the cook had, and no earlier one" {
+  input = """
+    servers ann bo
+    stations grill
+    ann: order soup at grill size=cup
+    sync
+    grill: start ann-1
+    grill: finish ann-1
+    sync
+    ann: serve ann-1
+    bo: change ann-1 size=bowl
+    sync
+    grill: start ann-1
+    grill: finish ann-1
+    sync
+    bo: serve ann-1
+    grill: drop ann-1
+    sync
+    tickets bo
+    """
+  output = played(input)
+  expect output.contains("served by ann\n    plate at grill: fills the order\n")
+  expect output.contains("served by bo\n      dropped\n")
+  expect output.contains("""
+      Served wrong:
+        ann-1  soup  served by ann with size=cup
+        ann-1  soup  served by bo, but grill dropped it
+      Tickets:
+    """)
+}
+
+test "a drop that printed `binned` counts for nothing if it crossed a serving" {
+  input = """
+    servers ann bo
+    stations grill
+    ann: order soup at grill size=cup
+    sync
+    grill: start ann-1
+    grill: finish ann-1
+    sync
+    disconnect ann
+    bo: change ann-1 size=bowl
+    sync
+    grill: drop ann-1
+    bo: change ann-1 size=cup
+    ann: serve ann-1
+    connect ann
+    sync
+    tickets ann
+    """
+  output = played(input)
+  expect output.contains("grill: binned ann-1\n") and not output.contains("dropped")
+  expect output.contains("size=cup: served\n") and output.contains("Served wrong: none\n")
+}

@@ -8,14 +8,12 @@ pub type Plate {
   pub readonly steps: List<Version>,  // For each step that has started, the version the cook saw.
   pub readonly finished: Stamp? = none,
   pub readonly binned: Version? = none,  // The version that the cook threw it away for.
-  pub readonly dropped: Stamp? = none,
-  pub readonly served: Stamp? = none,  // The first time that a server took it to the guest.
+  pub readonly dropped: Stamp? = none,   // This is kept even if the plate is served.
+  pub readonly served: Stamp? = none,    // The first time that a server took it to the guest.
   pub readonly is_returned: Bool = false,
 }
   claim every at, saw in @steps { at < saw.size }
-  claim if @served is not none {
-    @finished is not none and @binned is none and @dropped is none
-  }
+  claim if @served is not none { @finished is not none and @binned is none }
   claim if @is_returned { @served is not none }
 
 // A plate begins with its first step.
@@ -37,20 +35,14 @@ pub fn Plate.bin(edit self, saw: Version) {
   @binned = saw
 }
 
-pub fn Plate.drop(edit self, stamp: Stamp) {
-  require not @is_served()
+pub fn Plate.drop(edit self, stamp: Stamp) { @dropped = stamp }
 
-  @dropped = stamp
-}
-
-// A cook can only have binned or dropped it without hearing of the serving, and that counts for
-// nothing.
+// A cook can only have binned it without hearing of the serving, and that counts for nothing.
 pub fn Plate.serve(edit self, stamp: Stamp) {
   require @is_finished()
 
   if @served is not some(first) or stamp < first { @served = stamp }
   @binned = none
-  @dropped = none
 }
 
 pub fn Plate.take_back(edit self) {
@@ -64,6 +56,13 @@ pub fn Plate.is_finished(self) -> Bool { @finished is not none }
 pub fn Plate.is_dropped(self) -> Bool { @dropped is not none }
 
 pub fn Plate.is_served(self) -> Bool { @served is not none }
+
+// Whether a drop has wasted it. A serving that crossed the drop stands.
+pub fn Plate.is_on_floor(self) -> Bool {
+  claim result == (@dropped is not none and @served is none)
+
+  @is_dropped() and not @is_served()
+}
 
 pub fn Plate.is_with_guest(self) -> Bool {
   claim result == (@served is not none and not @is_returned)

@@ -92,9 +92,10 @@ fn remake_row(id: TicketId, ticket: Ticket) -> List<Text> {
   [id, ticket.dish, "at {ticket.station}, since {remake_reason(ticket)}"]
 }
 
-// The reason is the latest drop or the last amendment to cost a plate, whichever came later.
+// The reason is the last drop or the last amendment to cost a plate, whichever came later.
 fn remake_reason(ticket: Ticket) -> Text {
-  last_drop = ticket.plates.filter_map(plate => plate.dropped).max()
+  last_drop =
+    ticket.plates.filter(plate => plate.is_on_floor()).filter_map(plate => plate.dropped).max()
   if verdict.blames(ticket).filter_map(cause => cause).max() is some(at) {
     amendment = ticket.amendments[at]
     if last_drop is not some(stamp) or stamp < amendment.stamp { return amendment_text(amendment) }
@@ -117,6 +118,10 @@ fn wrong_rows(id: TicketId, ticket: Ticket) -> List<List<Text>> {
 fn wrong_text(ticket: Ticket, plate: Plate) -> Text {
   serving = plate.served else panic("a guest's plate has been served")
   if ticket.is_cancelled { return "served by {serving.node}, but cancelled" }
+  if plate.follows(ticket.latest) {
+    return "served by {serving.node}, but {plate.station} dropped it"
+  }
+
   var out = "served by {serving.node} with"
   for step, wanted in ticket.latest {
     if plate.made(step) != wanted.choice { out.add(" {wanted.step}={plate.made(step)}") }

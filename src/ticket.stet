@@ -65,11 +65,9 @@ pub type Ticket {
     every earlier in 0..later { @plates[earlier].begun < b.begun }
   }
 
-  // A station has one plate of a dish at a time, until that's binned, dropped or served.
-  claim every one, a in @plates {
-    every other, b in @plates {
-      if a.is_at(b.station) and b.is_at(a.station) { one == other }
-    }
+  // A station begins no other plate of a dish until its last is binned, dropped or served.
+  claim every later, b in @plates {
+    every earlier in 0..later { not @plates[earlier].is_at(b.station) }
   }
   claim every plate in @plates {
     plate.steps.size <= @latest.size
@@ -186,6 +184,7 @@ pub fn Ticket.plate_at(self, station: Str) -> Size? {
 // has to be merged in the order that it was done.
 pub fn Ticket.record(edit self, work: Work, saw: Version, stamp: Stamp) {
   require saw.size == @latest.size and @plates.all(plate => plate.begun != stamp)
+  require @plates.all(plate => plate.station != stamp.node or plate.begun < stamp)
 
   // Cooking never changes what the guest asked for, and a step keeps the version that its cook saw.
   claim @latest == old @latest and @is_cancelled == old @is_cancelled
@@ -199,9 +198,9 @@ pub fn Ticket.record(edit self, work: Work, saw: Version, stamp: Stamp) {
     any plate in @plates { plate.station == stamp.node and plate.dropped == stamp }
   }
 
-  // It begins a plate or moves on the one on the station's counter, and touches no other. A bin
-  // or a drop that finds the counter empty does nothing.
-  claim if (old self).plate_at(stamp.node) is some(own) {
+  // It begins a plate or moves on the one that the cook had, and touches no other. A bin that finds
+  // the counter empty does nothing.
+  claim if plate_for(old self, work, stamp.node) is some(own) {
     @plates.size == old @plates.size
       and is_moved_on(old @plates[own], @plates[own], work, saw, stamp)
       and every other, was in old @plates { other == own or identical(@plates[other], was) }
@@ -213,7 +212,11 @@ pub fn Ticket.record(edit self, work: Work, saw: Version, stamp: Stamp) {
 
   at = @plate_at(stamp.node) else {
     // The cook binned or dropped a plate before they heard that it had been served.
-    if work is :bin | :drop and @was_served_from(stamp.node) { return }
+    if work is :bin | :drop and @just_served_from(stamp.node) is some(served) {
+      if work is :drop { @plates[served].drop(stamp) }
+      return
+    }
+
     if work is not :start {
       panic("a station only finishes, bins or drops a plate that it has")
     }
@@ -231,8 +234,18 @@ pub fn Ticket.record(edit self, work: Work, saw: Version, stamp: Stamp) {
   }
 }
 
-pub fn Ticket.was_served_from(self, station: Str) -> Bool {
-  @plates.any(plate => plate.station == station and plate.is_served())
+// Returns the position of the last plate that a station began, if that has been served.
+pub fn Ticket.just_served_from(self, station: Str) -> Size? {
+  claim if result is some(at) { at < @plates.size }
+  claim every at, plate in @plates {
+    (result == at)
+      == (plate.station == station
+        and plate.served is not none
+        and every later in at + 1..@plates.size { @plates[later].station != station })
+  }
+
+  at = try @plates.find_last_where(plate => plate.station == station)
+  if @plates[at].is_served() { at } else { none }
 }
 
 // Merges a serving of the plate that was begun at `begun`.
@@ -254,14 +267,14 @@ pub fn Ticket.can_use(self, plate: Plate) -> Bool {
   claim result
     == (not @is_cancelled
       and plate.binned is none
-      and plate.dropped is none
+      and not plate.is_on_floor()
       and not plate.is_returned
       and plate.steps.size <= @latest.size
       and every at, saw in plate.steps { saw[at].choice == @latest[at].choice })
 
   not @is_cancelled
     and plate.binned is none
-    and not plate.is_dropped()
+    and not plate.is_on_floor()
     and not plate.is_returned
     and plate.follows(@latest)
 }
@@ -290,7 +303,7 @@ pub fn Ticket.status(self) -> Status {
 
 // The plates that the guest has and shouldn't, even if they have a good one too.
 pub fn Ticket.served_wrong(self) -> List<Plate> {
-  @plates.filter(plate => plate.is_with_guest() and not @can_use(plate))
+  @plates.filter(plate => plate.is_with_guest() and (plate.is_dropped() or not @can_use(plate)))
 }
 
 pub fn Ticket.is_served_wrong(self) -> Bool {
@@ -299,13 +312,13 @@ pub fn Ticket.is_served_wrong(self) -> Bool {
   not @served_wrong().is_empty()
 }
 
-// The guest's view of a plate: it's still wanted, it's finished, it's not binned, dropped or
+// The guest's view of a plate: it's still wanted, it's finished, it's not binned, on the floor or
 // returned, and at every step the cook saw the choice that the ticket has now.
 pub spec fn is_right(ticket: Ticket, plate: Plate) -> Bool {
   not ticket.is_cancelled
     and plate.finished is not none
     and plate.binned is none
-    and plate.dropped is none
+    and not plate.is_on_floor()
     and not plate.is_returned
     and plate.steps.size == ticket.latest.size
     and every at, wanted in ticket.latest { plate.steps[at][at].choice == wanted.choice }
@@ -330,6 +343,12 @@ pub spec fn has_same_order(one: Ticket, other: Ticket) -> Bool {
     and one.station == other.station
     and one.placed == other.placed
     and one.ordered == other.ordered
+}
+
+// The plate that a station's work applies to. One that was dropped may have been served meanwhile.
+pub spec fn plate_for(ticket: Ticket, work: Work, station: Text) -> Size? {
+  if ticket.plate_at(station) is some(at) { return at }
+  if work == :drop { ticket.just_served_from(station) } else { none }
 }
 
 pub spec fn is_moved_on(was: Plate, now: Plate, work: Work, saw: Version, stamp: Stamp) -> Bool {

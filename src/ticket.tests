@@ -72,7 +72,7 @@ test "a plate that's served twice counts under the earlier server" {
   expect ticket.plates.map(plate => plate.served?.node) == ["bo"]
 }
 
-test "a drop that crossed a serving counts for nothing, whichever is heard first" {
+test "a drop that crossed a serving is kept, and wastes nothing, whichever is heard first" {
   served_at = each(4, 7)
   var ticket = burger()
   cook(edit ticket, 1, "grill", whole_burger)
@@ -82,4 +82,5 @@ test "a drop that crossed a serving counts for nothing, whichever is heard first
   serve(edit other, served_at, "bo", 0)
   cook(edit other, 5, "grill", [:drop, :start])
   expect ticket == other and ticket.status() == :served
+  expect ticket.served_wrong() == [ticket.plates[0]]
 }

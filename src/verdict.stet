@@ -1,6 +1,6 @@
 // Decides whether each change was an update, a remake or wasted food. Verdicts are worked out from
 // the merged ticket and never stored, so that late news corrects them on every node alike. They're
-// judged as if no dropped plate had been made.
+// judged as if no plate on the floor had been made.
 import ./plate { Plate }
 import ./ticket { Amendment, Ticket, is_unstarted }
 
@@ -39,13 +39,13 @@ fn writes_off(amendment: Amendment, plate: Plate) -> Bool {
 }
 
 // Returns the position of the first amendment that made a plate useless and wasn't undone, or none
-// if it's still good or was dropped.
+// if it's still good or is on the floor.
 fn spoiler(ticket: Ticket, plate: Plate) -> Size? {
   proved require fits(ticket, plate)
   claim if result is some(at) { at < ticket.amendments.size and spoils(ticket, at, plate) }
   claim every at in 0..(result else ticket.amendments.size) { not spoils(ticket, at, plate) }
 
-  if plate.is_dropped() { return none }
+  if plate.is_on_floor() { return none }
   var first = ticket.amendments.find_where(amendment => writes_off(amendment, plate))
   for step in 0..plate.steps.size {
     invariant if first is some(at) { at < ticket.amendments.size and spoils(ticket, at, plate) }
@@ -103,7 +103,7 @@ fn blame(ticket: Ticket, spoilers: [Size?], plate: Plate) -> Size? {
 }
 
 // Returns the position of the amendment that each plate is blamed on, or none if it's still good
-// or was dropped.
+// or is on the floor.
 pub fn blames(ticket: Ticket) -> List<Size?> {
   claim result.size == ticket.plates.size
   claim every position, plate in ticket.plates { is_first_to_lose(ticket, plate, result[position]) }
@@ -122,7 +122,7 @@ pub fn of_amendments(ticket: Ticket) -> List<Verdict> {
   }
 
   // Nothing is blamed for an accident.
-  claim if every plate in ticket.plates { plate.dropped is not none } {
+  claim if every plate in ticket.plates { plate.is_on_floor() } {
     every verdict in result { verdict == :update }
   }
 
@@ -160,7 +160,7 @@ fn judge(ticket: Ticket, blamed: [Size?], at: Size) -> Verdict {
   proved require at < ticket.amendments.size and blamed.size == ticket.plates.size
   proved require every position, plate in ticket.plates {
     (blamed[position] == at) == is_blamed(ticket, at, plate)
-      and (plate.dropped is none and (blamed[position] is not some(other) or other > at))
+      and (not plate.is_on_floor() and (blamed[position] is not some(other) or other > at))
         == outlasts(ticket, at, plate)
   }
 
@@ -172,7 +172,7 @@ fn judge(ticket: Ticket, blamed: [Size?], at: Size) -> Verdict {
   for position, plate in ticket.plates {
     invariant every earlier in ticket.plates[..position] { not outlasts(ticket, at, earlier) }
 
-    if plate.is_dropped() or (blamed[position] is some(cause) and cause <= at) { continue }
+    if plate.is_on_floor() or (blamed[position] is some(cause) and cause <= at) { continue }
 
     // A cook who hasn't heard of a change can begin a plate after it, and after the right one.
     is_earlier = position < lost or plate.begun < ticket.amendments[at].stamp
@@ -232,7 +232,7 @@ spec fn is_first_to_spoil(ticket: Ticket, plate: Plate, step: Int, first: Size?,
 
 // Whether an amendment left a plate useless for good.
 spec fn spoils(ticket: Ticket, at: Int, plate: Plate) -> Bool {
-  if plate.dropped is not none { return false }
+  if plate.is_on_floor() { return false }
   ticket.amendments[at].request is :cancel
     or (ticket.amendments[at].request is :take_back(plates) and plates.has(plate.begun))
     or any step in 0..plate.steps.size {
@@ -272,7 +272,7 @@ spec fn is_first_to_lose(ticket: Ticket, plate: Plate, first: Size?) -> Bool {
 }
 
 spec fn outlasts(ticket: Ticket, at: Int, plate: Plate) -> Bool {
-  plate.dropped is none and every earlier in 0..at + 1 { not loses(ticket, earlier, plate) }
+  not plate.is_on_floor() and every earlier in 0..at + 1 { not loses(ticket, earlier, plate) }
 }
 
 spec fn is_blamed(ticket: Ticket, at: Int, plate: Plate) -> Bool {
