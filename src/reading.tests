@@ -49,3 +49,31 @@ test "a pasted space parts choices, and a comma doesn't" {
 
     """
 }
+
+test "a `#` inside a word doesn't cut an order short" {
+  input = """
+    #lunch
+    servers ann bo
+    stations grill oven
+    ann: order salad#7 at grill dressing=no#2 nuts=none #table 4, a=b=c
+    sync\t# both screens hear
+    grill: start ann-1\u{a0}# the dressing
+    sync
+    """
+  expect played(input) == """
+    ann: ordered ann-1, salad#7 at grill: dressing=no#2 nuts=none
+    grill: started ann-1: dressing=no#2
+    As known at grill, oven
+      Queue at grill:
+        ann-1  salad#7  start nuts=none
+      Queue at oven: none
+      Remakes required: none
+      Ready to serve: none
+      Served wrong: none
+      Tickets: waiting 0, cooking 1, ready 0, served 0, remake 0, cancelled 0
+      Changes: update 0, remake 0, waste 0
+      Spare dishes: 0
+      Wasted dishes: 0
+
+    """
+}
