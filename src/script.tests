@@ -116,14 +116,25 @@ fn read_choices(text: Str) -> Choices? {
   }
 }
 
+// The first line of this text, up to any `#` that begins a word.
+fn before_comment(text: Str) -> List<Char> {
+  var kept = List<Char>()
+  for c in text.chars {
+    if c == '\n' or (c == '#' and (kept.last() else ' ').is_space()) { break }
+    kept.push(c)
+  }
+
+  kept
+}
+
 test "each STEP=CHOICE is read as its own step, or the script is refused" (gaps: [Text; 2]) {
-  text = "a=1{gaps[0]}b=2{gaps[1]}c=3".replace("#", "")
+  text = "a=1{gaps[0]}{each("", "#", " #", "# ")}b=2{gaps[1]}c=3"
   found = read_choices(text) else return
-  expect found.size == text.count("=")
+  expect found.size == before_comment(text).count(c => c == '=')
 }
 
 test "every space separator parts words as a plain space does" {
-  plain = " servers ann bo \nstations  grill\nann: order soup at grill a=1 b=2 \n \nwait 3"
+  plain = " servers ann bo \nstations  grill\nann: order soup at grill a=1 b=2 #c=3\n \nwait 3 "
   spaces = List
     .filled_by(0x110000, code => code)
     .filter_map(code => Char.of(u32(code)))
@@ -133,7 +144,22 @@ test "every space separator parts words as a plain space does" {
 }
 
 test "any other character that can be printed is kept in its step or choice" (drawn: Char) {
-  c = each(drawn, ',', ';', '\u{200b}', '\u{feff}', '\u{ff1d}')
-  if c is '=' | '#' or c.is_unsafe_to_print() or unicode.category(c) == :space_separator { return }
+  c = each(drawn, ',', ';', '#', '\u{200b}', '\u{feff}', '\u{ff1d}')
+  if c == '=' or c.is_unsafe_to_print() or unicode.category(c) == :space_separator { return }
   expect read_choices("a{c}b=1{c}2{c}") == Map.of_pairs<Text, Text>([("a{c}b", "1{c}2{c}")])
+}
+
+test "a `#` begins a comment at the start of a word, and nowhere else" {
+  line = "ann: order soup at grill size=cup salt=none"
+  for at in 0..=line.size {
+    marked = "servers ann\nstations grill\n{line[..at]}#{line[at..]}"
+    is_comment = at == 0 or line[at - 1] == ' '
+    plain =
+      "servers ann\nstations grill\n{line[..at]}{if is_comment { "" } else { "%{line[at..]}" }}"
+    expect reading_of(marked).replace("#", "%") == reading_of(plain)
+  }
+}
+
+fn reading_of(text: Str) -> Text {
+  write(parse(text)) catch mistake { "line {mistake.line_number}: {mistake.message}" }
 }
