@@ -26,7 +26,7 @@ The first example ends like this:
 It exits with 1 for a mistake in a script, 2 for a wrong option or a script that can't be read, and 3 if output was lost. An action that a device refuses is just part of the story.
 
 ## Scripts
-A script has a command on each line, and `#` begins a comment, even inside a word. Messages only move during `wait` and `sync`.
+A script has a command on each line, and a `#` at the start of a word begins a comment. Elsewhere it's an ordinary character. Messages only move during `wait` and `sync`.
 
 Words are parted by tabs and by any Unicode space separator, such as a no-break space. A choice with a second `=`, as in `dressing=none,nuts=none`, is a mistake. Nothing else is guessed: choices are compared exactly, commas and invisible characters included, so `dressing=oil,lemon` is one choice.
 

@@ -21,12 +21,23 @@ fn invalid(take message: Text) -> Invalid { Invalid { message } }
 pub fn parse(text: Str) -> Script {
   var script = Script {}
   for index, line in text.lines() {
-    script.add_line(line.cut('#').0) catch e {
+    script.add_line(without_comment(line)) catch e {
       fail Mistake { line_number: index + 1, message: e.message }
     }
   }
 
   script
+}
+
+// A `#` begins a comment only at the start of a word.
+fn without_comment(line: Str) -> Str {
+  var starts_word = true
+  for (at, c) in unicode.char_indices(line) {
+    if c == '#' and starts_word { return line[..at] }
+    starts_word = c.is_space()
+  }
+
+  line
 }
 
 fn Script.add_line(edit self, line: Str) {
