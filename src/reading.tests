@@ -77,3 +77,8 @@ test "a `#` inside a word doesn't cut an order short" {
 
     """
 }
+
+test "a comment doesn't swallow a script whose lines end in CR alone" {
+  input = "# lunch\rservers ann\rstations grill\rann: order soup at grill size=cup\rsync\r"
+  expect played(input) fails Mistake { line_number: 1, message: "it has a control character" }
+}
