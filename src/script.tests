@@ -163,3 +163,31 @@ test "a `#` begins a comment at the start of a word, and nowhere else" {
 fn reading_of(text: Str) -> Text {
   write(parse(text)) catch mistake { "line {mistake.line_number}: {mistake.message}" }
 }
+
+// Unicode's white space is a tab, a space separator, or something that ends a line.
+fn ends_a_line(c: Char) -> Bool {
+  c.is_space() and c != '\t' and unicode.category(c) != :space_separator
+}
+
+test "a comment never hides another line, and may hold anything else" {
+  before = each("#", "# note", "sync # note")
+  after = each("", "show", "show\n", "\r\n")
+  for code in 0..=0x3000 {
+    c = Char.of(u32(code)) else panic("surrogates come later")
+    if c == '\n' { continue }
+    expect reading_of("{before}{c}{after}")
+      == if ends_a_line(c) { "line 1: it has a control character" } else { reading_of(before) }
+  }
+}
+
+test "a script's lines are all read, or it's refused, however they end" (drawn: [u8; 4]) {
+  ends = ["\n", "\r\n", "\r", "\r\r\n", "\u{b}", "\u{c}", "\u{85}", "\u{2028}", "\u{2029}"]
+  lines = ["# lunch", "servers ann", "sync # now", "show"]
+  text = List.filled_by(4, at => "{lines[at]}{ends[drawn[at] % 9]}").join("")
+  expect reading_of(text)
+    == if drawn.find_where(end => end % 9 > 1) is some(at) {
+      "line {at + 1}: it has a control character"
+    } else {
+      "seed 1\nservers ann\nsync\nshow\n"
+    }
+}
