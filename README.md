@@ -30,6 +30,8 @@ A script has a command on each line, and a `#` at the start of a word begins a c
 
 Words are parted by tabs and by any Unicode space separator, such as a no-break space. A choice with a second `=`, as in `dressing=none,nuts=none`, is a mistake. Nothing else is guessed: choices are compared exactly, commas and invisible characters included, so `dressing=oil,lemon` is one choice.
 
+Lines end in LF or CR LF. Any other line break is a mistake, even in a comment: a CR by itself, a vertical tab, a form feed, U+0085, U+2028 or U+2029.
+
 | Line | What it does |
 |-|-|
 | `servers ann bo`, `stations grill oven` | Declares handhelds and screens. |

@@ -21,9 +21,7 @@ fn invalid(take message: Text) -> Invalid { Invalid { message } }
 pub fn parse(text: Str) -> Script {
   var script = Script {}
   for index, line in text.lines() {
-    script.add_line(without_comment(line)) catch e {
-      fail Mistake { line_number: index + 1, message: e.message }
-    }
+    script.add_line(line) catch e { fail Mistake { line_number: index + 1, message: e.message } }
   }
 
   script
@@ -40,12 +38,18 @@ fn without_comment(line: Str) -> Str {
   line
 }
 
+// An editor may show what follows one of these as a line of its own, so no comment may have one.
+fn is_line_break(c: Char) -> Bool {
+  c is '\r' | '\u{b}' | '\u{c}' | '\u{85}' | '\u{2028}' | '\u{2029}'
+}
+
 fn Script.add_line(edit self, line: Str) {
-  if line.char_list().any(c => c != '\t' and c.is_unsafe_to_print()) {
+  code = without_comment(line)
+  if line.chars.any(is_line_break) or code.chars.any(c => c != '\t' and c.is_unsafe_to_print()) {
     fail invalid("it has a control character")
   }
 
-  words = unicode.words(line)
+  words = unicode.words(code)
   match words {
     [] => {}
     ["seed", number] => @seed = number.to_u64() else fail invalid("a seed is a whole number")
