@@ -303,6 +303,10 @@ pub fn Ticket.status(self) -> Status {
 
 // The plates that the guest has and shouldn't, even if they have a good one too.
 pub fn Ticket.served_wrong(self) -> List<Plate> {
+  claim every plate: Plate {
+    result.has(plate) == (@plates.has(plate) and should_come_back(self, plate))
+  }
+
   @plates.filter(plate => plate.is_with_guest() and (plate.is_dropped() or not @can_use(plate)))
 }
 
