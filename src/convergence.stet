@@ -141,9 +141,7 @@ proof fn returns_leave_the_work_alone(ticket: Ticket, amendment: Amendment, prog
   plates_after(returned, progress)
   plates_after_amendment(ticket, amendment)
   plates_after_amendment(cooked, amendment)
-  prove every plate in a.plates { b.plates.has(plate) } by {
-    cases is_left(ticket, progress, plate)
-  }
+  prove every plate in a.plates { b.plates.has(plate) }
 
   prove every plate in b.plates { a.plates.has(plate) } by {
     cases is_left(ticket, progress, plate)
