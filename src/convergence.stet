@@ -276,6 +276,14 @@ pub proof fn serving_and_work_merge_in_either_order(
   a = worked(served(ticket, serving), progress)
   b = served(worked(ticket, progress), serving)
   if ticket.plate_at(progress.stamp.node) is some(at) {
+    // If the serving empties the counter, a bin or a drop still finds the same plate.
+    prove if ticket.plates[at].begun == serving.plate {
+      served(ticket, serving).plate_at(progress.stamp.node) is none
+        and served(ticket, serving).just_served_from(progress.stamp.node) == at
+    } else {
+      served(ticket, serving).plate_at(progress.stamp.node) == at
+    }
+
     // The work begins no plate, so each keeps its position.
     prove every position, plate in a.plates { plate == b.plates[position] } by {
       cases ticket.plates[at].begun == serving.plate
@@ -291,7 +299,10 @@ pub proof fn serving_and_work_merge_in_either_order(
     prove every plate in b.plates { a.plates.has(plate) } by { cases plate.begun == progress.stamp }
     same_plates(a, b)
   } else {
+    // The cook's plate had been served already, so a bin or a drop finds it either way.
     prove served(ticket, serving).plate_at(progress.stamp.node) is none
+    prove served(ticket, serving).just_served_from(progress.stamp.node)
+      == ticket.just_served_from(progress.stamp.node)
     prove every position, plate in a.plates { plate == b.plates[position] }
   }
 }
