@@ -332,6 +332,10 @@ pub proof fn cooking_leaves_a_served_order_alone(ticket: Ticket, progress: Progr
     and is_same_but_for_a_drop(ticket.plates[was], worked(ticket, progress).plates[now], progress)
 
   plates_after(ticket, progress)
+
+  // The guest still has a good plate, so some plate leads.
+  prove worked(ticket, progress).status() == :served
+  prove fate.lead(worked(ticket, progress)) is not none
 }
 
 spec fn is_same_but_for_a_drop(was: Plate, now: Plate, progress: Progress) -> Bool {

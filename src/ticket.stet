@@ -183,8 +183,10 @@ pub fn Ticket.plate_at(self, station: Str) -> Size? {
 // Merges what the cook at `stamp.node` did while looking at the version `saw`. One station's work
 // has to be merged in the order that it was done.
 pub fn Ticket.record(edit self, work: Work, saw: Version, stamp: Stamp) {
-  require saw.size == @latest.size and @plates.all(plate => plate.begun != stamp)
-  require @plates.all(plate => plate.station != stamp.node or plate.begun < stamp)
+  require saw.size == @latest.size
+  require @plates.all(
+    plate => plate.begun < stamp or (stamp < plate.begun and plate.station != stamp.node)
+  )
 
   // Cooking never changes what the guest asked for, and a step keeps the version that its cook saw.
   claim @latest == old @latest and @is_cancelled == old @is_cancelled
