@@ -1,7 +1,7 @@
 # Notes
 
 ## Open questions about the spec
-None.
+- **Should an `=` in a dish's name be a mistake?** `order salad,nuts=none at grill dressing=oil` orders a dish named `salad,nuts=none`, with no step for nuts. The owner said that nothing else is guessed, so rule 10 is taken to cover just the words where choices go.
 
 ## Rules that must always hold
 1. A dish is shown as ready or served only if exactly one plate fills its order, with every step made to the latest instructions that the node knows, and never returned or dropped. The exception is a plate whose serving crossed its drop, which may fill the order while rule 11 lists it.
@@ -15,7 +15,7 @@ None.
 9. A guest whose only good plate was dropped is back in a station's queue, unless a serving of that plate crossed the drop. Then rule 11 lists it.
 10. Each STEP=CHOICE outside a comment is read as its own step, or the script is refused.
 11. Every plate that a guest is known to have, and that's wrong, cancelled or dropped, is under "Served wrong".
-12. Taking back such a plate never costs the guest one that isn't listed there.
+12. Taking back such a plate never costs the guest one that isn't listed there, in the copy on the handheld that returns it.
 
 ## Other rules
 The owner has decided these:
@@ -30,6 +30,8 @@ The owner has decided these:
 - A drop isn't listed or counted as a change. Changes, cancellations and returns are judged as if the dropped plate had never been made, unless it was served.
 - "Remakes required" names the latest drop of a plate that wasn't served, unless the change or return that it would otherwise name came later, ordered as cooking is.
 - The message for an unknown action names every action, and a `drop` with the wrong words gets it too.
+- An action that's cut off by a crash isn't confirmed, but may have been saved, and its message doesn't say so. So `simulate --orders N`, which counts confirmed orders, may end with a few more tickets.
+- A delay has no limit, though a long one can take gigabytes.
 
 And the rest:
 - Changes to different steps are all kept. Of two changes to one step, one made after seeing the other wins. Otherwise the later by its handheld's clock does, and then the later name. The one exception is that a change counts as later than every change to that ticket which its handheld had seen, even if their clocks were ahead of its own. Screens' clocks and other tickets play no part.
@@ -51,6 +53,5 @@ And the rest:
 - "Served wrong" lists each wrong plate until it's returned or right again, even on a served ticket. A plate has one row, which says that the ticket is cancelled, or else names the wrong steps, or else says who dropped it.
 - Verdicts and tallies follow what a node knows now, so late news can revise them.
 - "Remakes required" lists a dish until its new plate is started. Queues and lists have the oldest order first.
-- An action that's cut off by a crash isn't confirmed, but may have been saved. So `simulate --orders N`, which counts confirmed orders, may end with a few more tickets.
 - `simulate` ends by reconnecting and restarting every device, and waiting until they agree.
 - In `simulate`, servers serve the oldest dish that their handhelds show as ready, and sometimes return one that was served lately. `--finish` also returns all that's served wrong, and serves every dish that isn't cancelled.

@@ -34,7 +34,7 @@ Lines end in LF or CR LF. Any other line break is a mistake, even in a comment: 
 
 | Line | What it does |
 |-|-|
-| `servers ann bo`, `stations grill oven` | Declares handhelds and screens. |
+| `servers ann bo`, `stations grill oven` | Declares handhelds and screens. Each is there from the script's start, wherever it's declared. |
 | `ann: order burger at grill patty=rare toppings=onion` | Orders a dish, with a choice for each step, in cooking order. Ann's tickets are ann-1, ann-2 and so on. |
 | `bo: change ann-1 toppings=none`, `bo: cancel ann-1` | Changes some steps, or cancels the dish. |
 | `grill: start ann-1` | Starts the dish's next step, as that screen shows it. |
@@ -62,24 +62,27 @@ In src/, `revision`, `version`, `plate`, `ticket`, `fate`, `verdict` and `cook` 
 Proved, for any one node's copy of a ticket:
 - Its latest instruction for each step is from the last change that names that step, or else from the order. A cancellation leaves the instructions alone, and the dish is cancelled exactly when one is listed.
 - Changes are ordered by their handhelds' clocks, except that each comes after those that its handheld had seen on that ticket.
-- A dish is ready or served exactly when it isn't cancelled, and a finished plate that isn't binned, dropped or returned has every step made to those instructions. It's served exactly when such a plate has been served.
-- A serving changes only its own plate, and overrides a bin or a drop of that plate, even an earlier one. A plate that's served twice counts under the first serving. A plate is returned exactly when a listed return names it.
+- A dish is ready or served exactly when it isn't cancelled, and a finished plate that isn't binned, on the floor or returned has every step made to those instructions. A plate is on the floor if it was dropped and not served. The dish is served exactly when such a plate has been served.
+- A serving changes only its own plate, and overrides a bin of that plate, even an earlier one. A drop always stays on record, whether it's heard before the serving or after. A plate that's served twice counts under the first serving. A plate is returned exactly when a listed return names it.
+- The plates that are served wrong are exactly those that the guest has and that are wrong, cancelled or dropped, whatever else was served. The ticket has that many rows for "Served wrong".
 - A change to steps that no plate has started leaves the ticket's status as it was, and is judged an update while they're unstarted. It spoils no plate that hasn't reached those steps.
 - A ready or served dish has exactly one plate that fills the order. That's the first right plate to be served, or else the first to be finished, and every other right one is spare. No news of cooking changes which plate fills a served order.
-- Unless a serving overrides it, a drop wastes the plate on its station's counter, and leaves its cook nothing to bin. It changes no other plate, and nothing that the guest asked for. If no other plate can be used and the dish isn't cancelled, it's then a remake, with a task at the station that the order names.
-- Which change or return each plate is blamed on, and whether that's a remake or waste, follow the rules in NOTES.md, which leave out dropped plates. A change is an update unless it's blamed for a plate that can't be used, a cancellation is never a remake, and nothing is a remake while the first plate can still be used.
+- A drop wastes the plate on its station's counter, and leaves its cook nothing to bin. If that plate has been served, the drop only marks it. It changes no other plate, and nothing that the guest asked for. If no other plate can be used and the dish isn't cancelled, it's then a remake, with a task at the station that the order names.
+- Which change or return each plate is blamed on, and whether that's a remake or waste, follow the rules in NOTES.md, which leave out plates on the floor. A change is an update unless it's blamed for a plate that can't be used, a cancellation is never a remake, and nothing is a remake while the first plate can still be used.
 - A dish that isn't ready, served or cancelled gives one station a task, which the cooking rules allow. No second station is asked to cook it, but any may take it on. A cook is told to bin a plate exactly when it's on their counter and can't be used, is never told to drop one, and has no task for a served plate.
 - Two pieces of news that cross give the same ticket, whichever arrives first. Each may be a change, a cancellation, a serving, a return or any work that the cooking rules allow, so long as they aren't both one station's work.
 
 Proved, for any one device:
 - Its queue has each of its tickets' tasks once, oldest order first, and nothing else. So a station's queue has every open order that its own copy makes it responsible for.
 - Its list of dishes to serve has each ready dish once, oldest order first, and nothing else.
-- Its rules let a server serve only a ready dish, with the plate that fills the order, and return just the plates that the guest is known to have. They allow no change, cancellation, start or finish on a served ticket.
+- Its rules let a server serve only a ready dish, with the plate that fills the order, and return just the plates that are served wrong, or all that the guest is known to have if none is. They allow no change, cancellation, start or finish on a served ticket.
 - Its rules let a cook drop just the plate on their counter. That counts as a bin exactly when their screen asks for one.
 - While it's running, all that it knows is a replay of its disk, so a restart that finishes gives back what it had. The disk never loses anything.
 - It has a ticket for each order on its disk and no other, and each lists just the changes, cancellations and returns that the disk has for it.
 - It calls out the counts of what's on its disk, and answers with just the events there that the caller lacks. If it's still up after hearing news, it has saved all of it.
 - Unless it's down or the power fails, it confirms every action that its rules allow, and records it as asked, after all that it had heard. A cooking step records the version on its screen. Whatever it confirms is on its disk.
+
+Proved, for a script: once an order's or a change's choices are split into words, there are as many steps as words, and no step or choice has an `=` in it, or else they're refused.
 
 "First" and "oldest" go by the times that devices put on events. After a wrong clock, that may not be the order in which things really happened.
 
@@ -92,10 +95,11 @@ Only tested, mostly against a plain model under loss, repeats, reordering, split
 - A save that's cut off by a crash keeps just its first events, and a restart never panics.
 - Every wasted plate was dropped or is blamed on something.
 - A change that reached each cook before they began its steps stays an update once they're cooked. One that leaves no usable plate isn't called waste until one of them is usable again.
-- Which unfinished plate leads, where a ready dish is said to be, the reason that's given for a remake, the rows of "Served wrong", and the tallies.
+- Which unfinished plate leads, where a ready dish is said to be, the reason that's given for a remake, what the rows of "Served wrong" say and that the report prints them all, and the tallies.
+- How a script is split into lines, comments and words.
 - `simulate --finish` leaves every ticket served or cancelled, with nothing served wrong.
 - The words of the stations' report and of a device's tickets, which are compared with the model line by line. Their columns, scripts and exit codes are tested by examples.
 
-Checked at run time, by a panic: each node's events arrive without gaps or repeats, an order never replaces a ticket, a change comes after its order, a plate is finished only after its last step, and it's served only once finished and returned only once served. Nodes trust each other, and the disk is a simulated list of whole events.
+Checked at run time, by a panic: each node's events arrive without gaps or repeats, an order never replaces a ticket, a change comes after its order, a station's work comes after the plates that it began, a plate is finished only after its last step, and it's served only once finished and returned only once served. Nodes trust each other, and the disk is a simulated list of whole events.
 
 Nothing is ever forgotten, and a restart replays the whole disk. So a shift of 1,000 orders takes under a second and 60 MB, but one of 10,000 takes 30 seconds and 650 MB. Each call is answered with all that the caller lacks, so long delays cost too: 1,000 orders with `--delay 1000` take 25 seconds and over 2 GB.
