@@ -137,12 +137,14 @@ proof fn returns_leave_the_work_alone(ticket: Ticket, amendment: Amendment, prog
     if is_left(ticket, progress, plate) { not amendment.takes_back(plate) }
   }
 
+  // Either way, the plates are the old ones, marked if the return names them, and the new one.
   plates_after(ticket, progress)
   plates_after(returned, progress)
   plates_after_amendment(ticket, amendment)
   plates_after_amendment(cooked, amendment)
-  prove every plate in a.plates { b.plates.has(plate) }
 
+  // So each ticket has all of the other's.
+  prove every plate in a.plates { b.plates.has(plate) }
   prove every plate in b.plates { a.plates.has(plate) } by {
     cases is_left(ticket, progress, plate)
   }
