@@ -1,8 +1,5 @@
 # Notes
 
-## Open questions about the spec
-- **Should an `=` in a dish's name be a mistake?** `order salad,nuts=none at grill dressing=oil` orders a dish named `salad,nuts=none`, with no step for nuts. The owner said that nothing else is guessed, so rule 10 is taken to cover just the words where choices go.
-
 ## Rules that must always hold
 1. A dish is shown as ready or served only if exactly one plate fills its order, with every step made to the latest instructions that the node knows, and never returned or dropped. The exception is a plate whose serving crossed its drop, which may fill the order while rule 11 lists it.
 2. A change that affects only unstarted steps never causes a remake.

@@ -28,7 +28,7 @@ It exits with 1 for a mistake in a script, 2 for a wrong option or a script that
 ## Scripts
 A script has a command on each line, and a `#` at the start of a word begins a comment. Elsewhere it's an ordinary character. Messages only move during `wait` and `sync`.
 
-Words are parted by tabs and by any Unicode space separator, such as a no-break space. A choice with a second `=`, as in `dressing=none,nuts=none`, is a mistake. Nothing else is guessed: choices are compared exactly, commas and invisible characters included, so `dressing=oil,lemon` is one choice.
+Words are parted by tabs and by any Unicode space separator, such as a no-break space. A choice with a second `=`, as in `dressing=none,nuts=none`, is a mistake. Nothing else is guessed: choices are compared exactly, commas and invisible characters included, so `dressing=oil,lemon` is one choice. A dish's name may hold an `=`, and that makes no step: `order salad,nuts=none at grill dressing=oil` has no step for nuts.
 
 Lines end in LF or CR LF. Any other line break is a mistake, even in a comment: a CR by itself, a vertical tab, a form feed, U+0085, U+2028 or U+2029.
 
@@ -41,7 +41,7 @@ Lines end in LF or CR LF. Any other line break is a mistake, even in a comment: 
 | `grill: finish ann-1`, `grill: bin ann-1` | Finishes the dish, or throws away a spoiled plate. |
 | `grill: drop ann-1` | Throws away that station's plate after an accident, finished or not. Another good plate takes over, or else the dish is remade. If the screen shows the plate as spoiled, it's just a `bin`. If a server who hadn't heard of it serves the plate, the serving stands, and the plate is under "Served wrong" until it's returned. |
 | `ann: serve ann-1` | Takes the guest the plate that fills the order, if that handheld shows the dish as ready. The ticket is then closed while the guest has a good plate. |
-| `ann: return ann-1` | Takes back the ticket's plates that the handheld's copy has under "Served wrong", or all that the guest has if none is there. It counts as a change that spoils those plates. |
+| `ann: return ann-1` | Takes back the ticket's plates that the handheld's copy has under "Served wrong", or all that the guest has if none is there. It counts as a change that spoils those plates. Beware that it takes the guest's good plate if that handheld lists none of the ticket's plates as served wrong. |
 | `wait 5` | Runs the network for 5 ticks. With no faults, news takes 2. |
 | `sync` | Runs it until the devices that can hear each other agree. |
 | `wireless loss=30 repeat=10 delay=3` | Loses 30% of messages (99 at most), repeats 10%, and delays each by up to 3 ticks. What's left out is 0. |
