@@ -163,3 +163,95 @@ test "a shift's script plays to the same report" (seed: u64, is_finished: Bool) 
       and played.stdout.ends_with(report)
   })
 }
+
+test "a script in a file plays through a bad wireless, and its cook is kept to the steps"
+    with scenarios {
+  lunch = """
+    seed 9
+    servers ann
+    stations grill
+    wireless loss=80 repeat=50 delay=4
+    ann: order burger at grill patty=rare toppings=onion
+    sync
+    grill: start ann-1
+    grill: finish ann-1
+    ann: change ann-1 toppings=none
+    sync
+    grill: start ann-1
+    grill: start ann-1
+    grill: finish ann-1
+    grill: start ann-1
+    sync
+    tickets ann
+
+    """
+  expected = """
+    ann: ordered ann-1, burger at grill: patty=rare toppings=onion
+    grill: started ann-1: patty=rare
+    grill: refused, because the dish has steps that haven't started
+    ann: changed ann-1: toppings=none
+    grill: started ann-1: toppings=none
+    grill: refused, because every step has started, so finish the dish
+    grill: finished ann-1
+    grill: refused, because the dish is already ready
+    Tickets at ann
+      ann-1, burger at grill, patty=rare toppings=none: ready
+        ann asked for toppings=none: update
+        plate at grill: fills the order
+          started patty, seeing patty=rare toppings=onion
+          started toppings, seeing patty=rare toppings=none
+          finished
+    As known at grill
+      Queue at grill: none
+      Remakes required: none
+      Ready to serve:
+        ann-1  burger  at grill
+      Served wrong: none
+      Tickets: waiting 0, cooking 0, ready 1, served 0, remake 0, cancelled 0
+      Changes: update 1, remake 0, waste 0
+      Spare dishes: 0
+      Wasted dishes: 0
+
+    """
+  scenarios.run(main, autostart: false, files: [("lunch.txt", lunch)], () => {
+    expect run_command("run lunch.txt") == CommandResult { stdout: expected }
+  })
+}
+
+test "a seed's shift stays the same from one release to the next" with scenarios {
+  expected = """
+    Messages: sent 5176, lost 2249
+    As known at grill, fryer, salad
+      Queue at grill:
+        cy-13  burger  start patty=well
+      Queue at fryer:
+        ann-7  wings  start size=large
+        cy-14  wings  start size=small
+        ann-9  fries  start size=small
+      Queue at salad:
+        ann-8  caesar  start dressing=tossed
+        cy-15  caesar  start size=small
+      Remakes required: none
+      Ready to serve:
+        cy-12  burger  at grill
+      Served wrong:
+        cy-5  burger  served by bo, but cancelled
+      Tickets: waiting 5, cooking 1, ready 1, served 21, remake 0, cancelled 2
+      Changes: update 2, remake 1, waste 2
+      Spare dishes: 0
+      Wasted dishes: 3 (burger 2, fries 1)
+
+    """
+  with_tool(() => {
+    expect run_command("simulate --seed 7 --orders 30 --loss 40")
+      == CommandResult { stdout: expected }
+  })
+}
+
+test "a missing script is named, and so is the limit that an option passed" with scenarios {
+  (command, named) = each(("run missing.txt", "missing.txt"), ("simulate --loss 100", "99"))
+  with_tool(() => {
+    refused = run_command(command)
+    expect refused.exit_code == 2 and refused.stdout == "" and refused.stderr.contains(named)
+  })
+}

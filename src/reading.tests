@@ -82,3 +82,44 @@ test "a comment doesn't swallow a script whose lines end in CR alone" {
   input = "# lunch\rservers ann\rstations grill\rann: order soup at grill size=cup\rsync\r"
   expect played(input) fails Mistake { line_number: 1, message: "it has a control character" }
 }
+
+test "an `=` in a dish's name makes no step, and a device is there before it's declared" {
+  input = """
+    servers ann
+    stations grill
+    disconnect grill
+    ann: order salad,nuts=none at grill dressing=oil
+    ann: change ann-1 nuts=yes
+    sync
+    crash ann
+    connect grill
+    sync
+    grill: start ann-1
+    stations oven
+    """
+  expect played(input) == """
+    ann: ordered ann-1, salad,nuts=none at grill: dressing=oil
+    ann: refused, because the dish has no step named nuts
+    grill: started ann-1: dressing=oil
+    As known at grill
+      Queue at grill:
+        ann-1  salad,nuts=none  finish
+      Remakes required: none
+      Ready to serve: none
+      Served wrong: none
+      Tickets: waiting 0, cooking 1, ready 0, served 0, remake 0, cancelled 0
+      Changes: update 0, remake 0, waste 0
+      Spare dishes: 0
+      Wasted dishes: 0
+    As known at oven
+      Queue at oven: none
+      Remakes required: none
+      Ready to serve: none
+      Served wrong: none
+      Tickets: waiting 1, cooking 0, ready 0, served 0, remake 0, cancelled 0
+      Changes: update 0, remake 0, waste 0
+      Spare dishes: 0
+      Wasted dishes: 0
+
+    """
+}
