@@ -4,12 +4,11 @@ import random
 import ./checks {
   check_against_model, check_drop, check_reports, check_return, check_serving, check_start_line,
 }
-import ./device { Device }
 import ./event { Event }
-import ./helpers { choices }
+import ./helpers { choices, roster_of, running }
 import ./kitchen { Incident, Kitchen }
 import ./model { ModelTicket }
-import ./node { Action, Node, Role }
+import ./node { Action }
 import ./ticket { Order, Work }
 import ./wireless { Faults }
 
@@ -18,12 +17,7 @@ const names: List<Text> = ["ann", "bo", "grill", "oven"]
 type Chaos { kitchen: Kitchen, rng: random.Rng, confirmed: List<Event> = [], interrupted: Int = 0 }
 
 fn Chaos.new(seed: u64) -> Chaos {
-  roster = Map.of_pairs<Text, Role>([
-    ("ann", :server),
-    ("bo", :server),
-    ("grill", :station),
-    ("oven", :station),
-  ])
+  roster = roster_of("ann bo", "grill oven")
   var chaos = Chaos { kitchen: Kitchen(roster, seed), rng: random.stream(seed, 1) }
   for server in names[..2] { chaos.order(server) }
   chaos.kitchen.undergo(:sync)
@@ -87,8 +81,6 @@ fn Chaos.trouble(edit self) -> Incident {
     else => :restart(name)
   }
 }
-
-fn running(device: Device) -> read Node { device.node else panic("it has been restarted") }
 
 test "every node matches the model throughout, and all agree in the end with nothing lost" (
   seed: u64,

@@ -2,6 +2,7 @@
 import ./device { Device }
 import ./event { Event }
 import ./fate
+import ./helpers { running }
 import ./kitchen { Kitchen }
 import ./model
 import ./model_report { Screen }
@@ -81,21 +82,19 @@ fn plain_lines(text: Str) -> List<Text> { text.lines().map(line => line.words().
 
 // `run` tells each start with the step that the cook has just begun, as their screen showed it.
 pub fn check_start_line(device: Device, event: Event) {
-  node = device.node else panic("a device that confirms is running")
   ticket = model.replay(device.disk, event.ticket)
   own = ticket.plates.last_where(plate => plate.station == device.name) else panic("it has one")
   step = own.made.size - 1
-  expect report.event_text(node, event)
+  expect report.event_text(running(device), event)
     == "started {ticket.id}: {ticket.steps[step]}={ticket.wanted[step]}"
 }
 
 // The device has just served the plate that filled the order, of a dish that was ready.
 pub fn check_serving(device: Device, event: Event) {
-  node = device.node else panic("a device that confirms is running")
   ticket = model.replay(device.disk.filter(other => other != event), event.ticket)
   plate = ticket.plates[ticket.chosen() else panic("a ready dish has a plate")]
   expect ticket.status() == "ready" and event.fact == :served(plate.begun)
-  expect report.event_text(node, event) == "served {ticket.id} from {plate.station}"
+  expect report.event_text(running(device), event) == "served {ticket.id} from {plate.station}"
 }
 
 // The device has just taken back the plates that it listed as served wrong, or else every plate
@@ -110,10 +109,9 @@ pub fn check_return(device: Device, event: Event) {
 
 // The device has just confirmed a drop, of the plate that was on its counter.
 pub fn check_drop(device: Device, event: Event) {
-  node = device.node else panic("a device that confirms is running")
   ticket = model.replay(device.disk.filter(other => other != event), event.ticket)
   own = ticket.plates.first_where(plate => plate.station == device.name and plate.is_on_counter())
     else panic("only a plate on the counter can be dropped")
-  expect report.event_text(node, event)
+  expect report.event_text(running(device), event)
     == "{if ticket.is_good(own) { "dropped" } else { "binned" }} {ticket.id}"
 }

@@ -1,4 +1,7 @@
-// Shorthand for the tests of tickets and scripts.
+// Shorthand that the tests share.
+import ./device { Device }
+import ./kitchen { Roster }
+import ./node { Node, Role }
 import ./play
 import ./script
 import ./stamp { Stamp }
@@ -16,15 +19,12 @@ pub fn choices(text: Str) -> Choices {
   found
 }
 
-pub fn burger() -> Ticket {
-  order = Order {
-    dish: "burger",
-    station: "grill",
-    choices: choices("patty=medium toppings=onion"),
-  }
-
-  Ticket(order, Stamp { time: 0, node: "ann" })
+pub fn burger_order() -> Order {
+  Order { dish: "burger", station: "grill", choices: choices("patty=medium toppings=onion") }
 }
+
+// The ticket for that order, as Ann has just placed it.
+pub fn burger() -> Ticket { Ticket(burger_order(), Stamp { time: 0, node: "ann" }) }
 
 fn amend(edit ticket: Ticket, time: Int, request: Request) {
   stamp = Stamp { time, node: "ann" }
@@ -55,6 +55,16 @@ pub fn take_back(edit ticket: Ticket, time: Int, plates: [Size]) {
 }
 
 pub const whole_burger: [Work; 3] = [:start, :start, :finish]
+
+// Takes names as a script declares them, such as "ann bo".
+pub fn roster_of(servers: Str, stations: Str) -> Roster {
+  var roster = Map<Text, Role>()
+  for name in servers.words() { roster[name] = :server }
+  for name in stations.words() { roster[name] = :station }
+  roster
+}
+
+pub fn running(device: Device) -> read Node { device.node else panic("the device is running") }
 
 // Returns all that a script prints.
 pub fn played(input: Str) -> Text {

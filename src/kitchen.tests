@@ -1,23 +1,11 @@
 import ./fate
-import ./helpers { choices, whole_burger }
-import ./ticket { Order, Status, Ticket }
+import ./helpers { burger_order, choices, roster_of, running, whole_burger }
+import ./ticket { Status, Ticket }
 
 fn kitchen_with_order(seed: u64, faults: Faults) -> Kitchen {
-  roster = Map.of_pairs<Text, Role>([
-    ("ann", :server),
-    ("bo", :server),
-    ("grill", :station),
-    ("oven", :station),
-  ])
-  var kitchen = Kitchen(roster, seed)
+  var kitchen = Kitchen(roster_of("ann bo", "grill oven"), seed)
   kitchen.undergo(:faults(faults))
-  order = Order {
-    dish: "burger",
-    station: "grill",
-    choices: choices("patty=medium toppings=onion"),
-  }
-
-  kitchen.confirm("ann", :order(order))
+  kitchen.confirm("ann", :order(burger_order()))
   kitchen.undergo(:sync)
   kitchen
 }
@@ -30,9 +18,7 @@ fn Kitchen.change(edit self, name: Str, text: Str) {
   @confirm(name, :change("ann-1", choices(text)))
 }
 
-fn Kitchen.copy_at(self, name: Str) -> Ticket {
-  (@devices[name].node else panic("it's running")).tickets["ann-1"]
-}
+fn Kitchen.copy_at(self, name: Str) -> Ticket { running(@devices[name]).tickets["ann-1"] }
 
 const bad_wireless = Faults { loss: 60, repeat: 30, delay: 6 }
 

@@ -1,12 +1,4 @@
-import ./helpers { choices }
-
-fn burger() -> Action {
-  :order(Order {
-    dish: "burger",
-    station: "grill",
-    choices: choices("patty=medium toppings=onion"),
-  })
-}
+import ./helpers { burger_order, choices }
 
 fn change(id: Str, text: Str) -> Action { :change(id, choices(text)) }
 
@@ -19,7 +11,8 @@ fn act(edit node: Node, action: Action, now: Int = 0) -> Event {
 test "a station's queue has its own tickets, oldest first, until they're ready or cancelled" {
   var ann = Node("ann", :server), bo = Node("bo", :server)
   var grill = Node("grill", :station), oven = Node("oven", :station)
-  orders = [act(edit ann, burger(), 5), act(edit ann, burger(), 7), act(edit bo, burger(), 6)]
+  ordering = Action.order(burger_order())
+  orders = [act(edit ann, ordering, 5), act(edit ann, ordering, 7), act(edit bo, ordering, 6)]
   for order in orders {
     grill.merge(order)
     oven.merge(order)
@@ -34,7 +27,7 @@ test "a station's queue has its own tickets, oldest first, until they're ready o
 
 test "a server with a slow clock can still replace a change that they've seen" {
   var ann = Node("ann", :server), bo = Node("bo", :server)
-  bo.merge(act(edit ann, burger(), 100))
+  bo.merge(act(edit ann, :order(burger_order()), 100))
   bo.merge(act(edit ann, change("ann-1", "patty=rare"), 200))
   ann.merge(act(edit bo, change("ann-1", "patty=well"), -50))
   expect ann.tickets["ann-1"].latest[0].choice == "well"
@@ -45,8 +38,8 @@ test "actions that are refused" {
   var ann = Node("ann", :server), grill = Node("grill", :station)
   expect grill.propose(:work("ann-1", :start), 0) fails :unknown_ticket
   expect ann.propose(:cancel("ann-1"), 0) fails :unknown_ticket
-  grill.merge(act(edit ann, burger()))
-  expect grill.propose(burger(), 0) fails :only_for(:server)
+  grill.merge(act(edit ann, :order(burger_order())))
+  expect grill.propose(:order(burger_order()), 0) fails :only_for(:server)
   expect grill.propose(:cancel("ann-1"), 0) fails :only_for(:server)
   expect ann.propose(:work("ann-1", :start), 0) fails :only_for(:station)
   expect grill.propose(:work("ann-1", :finish), 0) fails :cooking(:no_plate)
@@ -59,7 +52,7 @@ test "a dish is served only while it's ready, and is then closed" {
   var ann = Node("ann", :server), grill = Node("grill", :station)
   expect ann.propose(:serve("ann-1"), 0) fails :unknown_ticket
   expect grill.propose(:serve("ann-1"), 0) fails :only_for(:server)
-  grill.merge(act(edit ann, burger()))
+  grill.merge(act(edit ann, :order(burger_order())))
   for work in [Work.start, :start, :finish] {
     expect ann.propose(:serve("ann-1"), 0) fails :not_ready
     ann.merge(act(edit grill, :work("ann-1", work)))

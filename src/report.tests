@@ -1,11 +1,9 @@
-import ./helpers { choices, whole_burger }
-import ./node { Role }
+import ./helpers { choices, roster_of, whole_burger }
 import ./ticket { Order }
 
 // The grill has made ann-1 and started ann-2 and ann-3, and the oven has made ann-2.
 fn busy_kitchen() -> Kitchen {
-  roster = Map.of_pairs<Text, Role>([("ann", :server), ("grill", :station), ("oven", :station)])
-  var kitchen = Kitchen(roster, 1)
+  var kitchen = Kitchen(roster_of("ann", "grill oven"), 1)
   steps = choices("patty=medium toppings=onion")
   for dish in ["burger", "slider", "melt", "burger"] {
     _ = kitchen.act("ann", :order(Order { dish, station: "grill", choices: steps }))

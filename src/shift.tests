@@ -9,7 +9,7 @@ test "a finished shift has every order served or cancelled, and nothing served w
   shift.finish()
   expect shift.orders.size == 12
   for name in everyone {
-    node = shift.node(name) else panic("every device has recovered")
+    node = shift.running(name)
     expect shift.orders.all(id => node.tickets.has(id))
     expect node.tickets.all((_, ticket) => ticket.status() is :served | :cancelled)
     expect not node.tickets.any((_, ticket) => ticket.is_served_wrong())
@@ -46,9 +46,9 @@ test "a shift has every kind of trouble, and every verdict" {
   var shift = Shift(1, bad_wireless)
   shift.take_orders(150)
   shift.recover()
-  totals = tally.of_tickets((shift.node("ann") else panic("it has recovered")).tickets)
-  expect totals.verdicts.size == 3 and not totals.spare.is_empty()
   tickets = shift.running("ann").tickets
+  totals = tally.of_tickets(tickets)
+  expect totals.verdicts.size == 3 and not totals.spare.is_empty()
   expect tickets.any((_, ticket) => ticket.status() == :served)
   expect tickets.any((_, ticket) => ticket.plates.any(plate => plate.is_returned))
   commands = shift.script.commands
