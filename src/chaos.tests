@@ -173,11 +173,11 @@ fn has_cause(complaint: Complaint, ticket: ModelTicket) -> Bool {
     :two_wrong => listed.count(plate => plate.made != ticket.wanted) > 1
     :cancelled => ticket.is_cancelled and not listed.is_empty()
     :dropped_beside_good => listed.any(plate => ticket.is_good(plate))
-      and ticket.plates.count(plate => plate.is_on_table()) > listed.size
+      and ticket.plates.count(plate => plate.is_with_guest()) > listed.size
     :dropped_and_spare => any at, plate in ticket.plates {
       listed.has(plate) and ticket.fate(at) == "spare"
     }
-    :dropped_and_wrong => listed.any(plate => plate.was_dropped and plate.made != ticket.wanted)
+    :dropped_and_wrong => listed.any(plate => plate.is_dropped() and plate.made != ticket.wanted)
   }
 }
 

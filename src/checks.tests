@@ -102,7 +102,10 @@ pub fn check_serving(device: Device, event: Event) {
 pub fn check_return(device: Device, event: Event) {
   ticket = model.replay(device.disk.filter(other => other != event), event.ticket)
   var plates = ticket.served_wrong()
-  if plates.is_empty() { plates = ticket.plates.filter(plate => plate.is_on_table()) }
+  if plates.is_empty() {
+    plates = ticket.plates.filter(plate => plate.is_with_guest())
+  }
+
   :amended(:take_back(named), _) = event.fact else panic("it's a return")
   expect not plates.is_empty() and named == plates.map(plate => plate.begun)
 }

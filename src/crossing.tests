@@ -207,7 +207,7 @@ test "no guest is forgotten, and no cook is asked about a served plate" (seed: u
 type Crossing =
   | served_twice
   | two_good_plates
-  | served_wrong
+  | served_but_changed
   | served_but_cancelled
   | binned_as_served
   | served_after_return
@@ -219,9 +219,11 @@ fn has_happened(crossing: Crossing, ticket: model.ModelTicket) -> Bool {
   match crossing {
     :served_twice => ticket.plates.any(plate => plate.servings.size > 1)
     :two_good_plates =>
-      ticket.plates.count(plate => plate.is_on_table() and ticket.is_good(plate)) > 1
-    :served_wrong => ticket.status() == "remake" and ticket.plates.any(plate => plate.is_on_table())
-    :served_but_cancelled => ticket.is_cancelled and ticket.plates.any(plate => plate.is_on_table())
+      ticket.plates.count(plate => plate.is_with_guest() and ticket.is_good(plate)) > 1
+    :served_but_changed =>
+      ticket.status() == "remake" and ticket.plates.any(plate => plate.is_with_guest())
+    :served_but_cancelled =>
+      ticket.is_cancelled and ticket.plates.any(plate => plate.is_with_guest())
     // A cook who made it and then binned it saw the dish four times.
     :binned_as_served =>
       ticket.plates.any(plate => not plate.servings.is_empty() and plate.seen.size == 4)
@@ -257,24 +259,25 @@ test "the histories with guests reach every way for a serving to cross" {
 // The ways in which a drop can meet other news.
 type Accident = dropped_as_served | dropped_as_changed | dropped_as_cancelled | another_takes_over
 
-fn has_befallen(accident: Accident, ticket: model.ModelTicket, heard: [Event]) -> Bool {
-  dropped = ticket.plates.filter(plate => plate.dropped is not none)
+fn has_befallen(accident: Accident, ticket: model.ModelTicket) -> Bool {
+  on_floor = ticket.plates.filter(plate => plate.is_on_floor())
   match accident {
-    :dropped_as_served => heard.count(event => event.fact is :worked(:drop, _)) > dropped.size
-    :dropped_as_changed => dropped.any(plate => {
+    :dropped_as_served =>
+      ticket.plates.any(plate => plate.is_dropped() and not plate.servings.is_empty())
+    :dropped_as_changed => on_floor.any(plate => {
       ticket.changes.any(change => {
         plate.dropped is some(stamp)
           and plate.begun < change.stamp < stamp
           and change.wanted[0] != plate.made[0]
       })
     })
-    :dropped_as_cancelled => dropped.any(plate => {
+    :dropped_as_cancelled => on_floor.any(plate => {
       ticket.changes.any(change => {
         change.request is :cancel and plate.dropped is some(stamp) and change.stamp < stamp
       })
     })
     :another_takes_over => ticket.chosen() is some(at)
-      and dropped.any(plate => plate.dropped is some(stamp) and ticket.plates[at].begun < stamp)
+      and on_floor.any(plate => plate.dropped is some(stamp) and ticket.plates[at].begun < stamp)
   }
 }
 
@@ -287,7 +290,7 @@ test "the histories with accidents reach every way for a drop to cross" {
     heard = crew.members[0].heard
     check_against_model(crew.members[0].node, heard)
     ticket = model.replay(heard, "ann-1")
-    reached.extend(Accident.all.filter(accident => has_befallen(accident, ticket, heard)))
+    reached.extend(Accident.all.filter(accident => has_befallen(accident, ticket)))
   }
 
   expect Accident.all.filter(accident => not reached.has(accident)).is_empty()

@@ -12,18 +12,21 @@ pub data ModelPlate {
   made: List<Text> = [],
   finished: Stamp? = none,
   is_binned: Bool = false,
-  dropped: Stamp? = none,  // A drop that crossed a serving is only in `was_dropped`.
-  was_dropped: Bool = false,
+  dropped: Stamp? = none,      // This is kept even if the plate is served.
   servings: List<Stamp> = [],  // The earliest is first.
   returns: List<Stamp> = [],
   seen: List<Version> = [],  // What the cook saw each time that they did something.
 }
 
+pub fn ModelPlate.is_dropped(self) -> Bool { @dropped is not none }
+
 pub fn ModelPlate.is_on_counter(self) -> Bool {
-  not @is_binned and @dropped is none and @servings.is_empty()
+  not @is_binned and not @is_dropped() and @servings.is_empty()
 }
 
-pub fn ModelPlate.is_on_table(self) -> Bool { not @servings.is_empty() and @returns.is_empty() }
+pub fn ModelPlate.is_on_floor(self) -> Bool { @is_dropped() and @servings.is_empty() }
+
+pub fn ModelPlate.is_with_guest(self) -> Bool { not @servings.is_empty() and @returns.is_empty() }
 
 // A change, a cancellation or a return, and what the guest wanted after it.
 pub data ModelChange { stamp: Stamp, revision: Revision, request: Request, wanted: List<Text> }
@@ -69,10 +72,7 @@ pub fn replay(events: [Event], id: Str) -> ModelTicket {
           :start => plate.made.push(saw[plate.made.size].choice)
           :finish => plate.finished = stamp
           :bin => plate.is_binned = true
-          :drop => {
-            plate.dropped = stamp
-            plate.was_dropped = true
-          }
+          :drop => plate.dropped = stamp
         }
       }
       :served(begun) => {
@@ -82,10 +82,9 @@ pub fn replay(events: [Event], id: Str) -> ModelTicket {
     }
   }
 
+  // A bin that crossed a serving counts for nothing.
   for edit plate in plates {
-    if plate.servings.is_empty() { continue }
-    plate.is_binned = false
-    plate.dropped = none
+    if not plate.servings.is_empty() { plate.is_binned = false }
   }
 
   // crossing.tests checks that revisions are in the order that the handhelds' clocks call for.
@@ -121,7 +120,7 @@ pub fn tickets(events: [Event]) -> List<ModelTicket> {
 pub fn ModelTicket.is_good(self, plate: ModelPlate) -> Bool {
   not @is_cancelled
     and not plate.is_binned
-    and plate.dropped is none
+    and not plate.is_on_floor()
     and plate.returns.is_empty()
     and plate.made == @wanted.first_items(plate.made.size)
 }
@@ -129,7 +128,7 @@ pub fn ModelTicket.is_good(self, plate: ModelPlate) -> Bool {
 // The plates on the guest's table that are wrong, cancelled or dropped.
 pub fn ModelTicket.served_wrong(self) -> List<ModelPlate> {
   @plates.filter(plate => {
-    plate.is_on_table() and (@is_cancelled or plate.made != @wanted or plate.was_dropped)
+    plate.is_with_guest() and (@is_cancelled or plate.made != @wanted or plate.is_dropped())
   })
 }
 
@@ -214,16 +213,16 @@ fn ModelTicket.is_wrong_at(self, plate: ModelPlate, change: ModelChange) -> Bool
 }
 
 // Changes are judged as if these were the only plates that had been made.
-pub fn ModelTicket.undropped(self) -> List<ModelPlate> {
-  @plates.filter(plate => plate.dropped is none)
+fn ModelTicket.judged_plates(self) -> List<ModelPlate> {
+  @plates.filter(plate => not plate.is_on_floor())
 }
 
 // The position of the change that a plate is blamed on: its spoiler, or an earlier change that's
 // another plate's spoiler, if this one was wrong all the way from there.
 pub fn ModelTicket.blame(self, plate: ModelPlate) -> Size? {
-  if plate.dropped is not none { return none }
+  if plate.is_on_floor() { return none }
   own = try @spoiler(plate)
-  causes = @undropped().filter_map(other => @spoiler(other)).filter(at => at <= own)
+  causes = @judged_plates().filter_map(other => @spoiler(other)).filter(at => at <= own)
   causes.filter(at => @changes[at..own].all(change => @is_wrong_at(plate, change))).min()
 }
 
@@ -238,8 +237,8 @@ pub table Outcome        | verdict: Str {
 }
 
 pub fn ModelTicket.outcome(self, at: Size) -> Outcome {
-  lost = @undropped().filter(plate => @blame(plate) == at)
-  left = @undropped().filter(plate => (@blame(plate) else @changes.size) > at)
+  lost = @judged_plates().filter(plate => @blame(plate) == at)
+  left = @judged_plates().filter(plate => (@blame(plate) else @changes.size) > at)
   if lost.is_empty() { return :cost_nothing }
   if left.any(plate => plate.begun < @changes[at].stamp) { return :older_plate_goes_on }
   if left.any(plate => lost.all(stale => plate.begun < stale.begun)) {

@@ -61,10 +61,12 @@ fn task(ticket: ModelTicket, station: Str) -> Text? {
   "{ticket.id} {ticket.dish} {what}"
 }
 
-// The reason that's given is the change that no plate outlasted, or a drop, whichever came last.
+// The reason that's given is the change that no plate outlasted, or the drop of a plate that's on
+// the floor, whichever came last.
 fn remake(ticket: ModelTicket) -> Text? {
   if ticket.status() != "remake" { return none }
-  var reasons = ticket.plates.filter_map(plate => (try plate.dropped, "{plate.station} dropped it"))
+  on_floor = ticket.plates.filter(plate => plate.is_on_floor())
+  var reasons = on_floor.filter_map(plate => (try plate.dropped, "{plate.station} dropped it"))
   if ticket.outcomes().find(:still_to_make) is some(at) {
     reasons.push((ticket.changes[at].stamp, change_text(ticket.changes[at])))
   }
@@ -145,6 +147,6 @@ fn progress(ticket: ModelTicket, plate: ModelPlate) -> List<Text> {
   if plate.servings.first() is some(serving) { lines.push("served by {serving.node}") }
   if not plate.returns.is_empty() { lines.push("returned") }
   if plate.is_binned { lines.push("binned") }
-  if plate.was_dropped { lines.push("dropped") }
+  if plate.is_dropped() { lines.push("dropped") }
   lines
 }

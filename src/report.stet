@@ -92,7 +92,8 @@ fn remake_row(id: TicketId, ticket: Ticket) -> List<Text> {
   [id, ticket.dish, "at {ticket.station}, since {remake_reason(ticket)}"]
 }
 
-// The reason is the last drop or the last amendment to cost a plate, whichever came later.
+// The reason is the last drop that left a plate on the floor, or the last amendment to cost a
+// plate, whichever came later.
 fn remake_reason(ticket: Ticket) -> Text {
   last_drop =
     ticket.plates.filter(plate => plate.is_on_floor()).filter_map(plate => plate.dropped).max()

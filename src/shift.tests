@@ -1,4 +1,5 @@
 import ./checks { check_reports }
+import ./model
 import ./tally
 
 const bad_wireless = Faults { loss: 40, repeat: 20, delay: 5 }
@@ -28,12 +29,12 @@ test "finishing takes back what was served wrong, and nothing else" {
     var recovered = copy shift
     recovered.recover()
     shift.finish()
-    for id, ticket in recovered.running("bo").tickets {
+    for ticket in model.tickets(recovered.kitchen.devices["bo"].disk) {
       for plate in ticket.plates {
         if not plate.is_with_guest() { continue }
-        is_wrong = not ticket.can_use(plate)
+        is_wrong = ticket.served_wrong().has(plate)
         if is_wrong { found += 1 }
-        plates = shift.running("bo").tickets[id].plates
+        plates = shift.running("bo").tickets[ticket.id].plates
         expect plates.any(other => other.begun == plate.begun and other.is_returned == is_wrong)
       }
     }
