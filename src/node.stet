@@ -254,9 +254,9 @@ pub fn Node.merge(edit self, take event: Event) {
       @tickets[id] = Ticket(order, stamp)
       if stamp.node == @name { @orders_taken += 1 }
     }
-    // allow(slow-guard): it only looks through one ticket's amendments, for a repeat.
+    // allow(slow-guard): it only looks through one ticket, for a repeat and for a return's plates.
     :amended(request, revision) => @tickets[id].amend(Amendment { stamp, revision, request })
-    // allow(slow-guard): it only looks through one ticket's plates, for a repeat.
+    // allow(slow-guard): it only checks that the work is in order among one ticket's plates.
     :worked(work, saw) => @tickets[id].record(work, saw, stamp)
     // allow(slow-guard): it only looks through one ticket's plates, for the one that's named.
     :served(plate) => @tickets[id].serve(plate, stamp)

@@ -27,12 +27,15 @@ pub fn Plate.start_step(edit self, saw: Version) {
   @steps.push(saw)
 }
 
-pub fn Plate.finish(edit self, stamp: Stamp) { @finished = stamp }
-
-pub fn Plate.bin(edit self, saw: Version) {
+pub fn Plate.finish(edit self, stamp: Stamp) {
   require not @is_served()
 
-  @binned = saw
+  @finished = stamp
+}
+
+// A bin that crossed a serving counts for nothing.
+pub fn Plate.bin(edit self, saw: Version) {
+  if not @is_served() { @binned = saw }
 }
 
 pub fn Plate.drop(edit self, stamp: Stamp) { @dropped = stamp }

@@ -181,12 +181,10 @@ pub fn Ticket.plate_at(self, station: Str) -> Size? {
 }
 
 // Merges what the cook at `stamp.node` did while looking at the version `saw`. One station's work
-// has to be merged in the order that it was done.
+// has to be merged in the order that it was done, but another's may have overtaken it.
 pub fn Ticket.record(edit self, work: Work, saw: Version, stamp: Stamp) {
   require saw.size == @latest.size
-  require @plates.all(
-    plate => plate.begun < stamp or (stamp < plate.begun and plate.station != stamp.node)
-  )
+  require @plates.all(plate => plate.begun < stamp or is_begun_later_elsewhere(plate, stamp))
 
   // Cooking never changes what the guest asked for, and a step keeps the version that its cook saw.
   claim @latest == old @latest and @is_cancelled == old @is_cancelled
@@ -212,20 +210,16 @@ pub fn Ticket.record(edit self, work: Work, saw: Version, stamp: Stamp) {
     identical(@plates, old @plates)
   }
 
-  at = @plate_at(stamp.node) else {
-    // The cook binned or dropped a plate before they heard that it had been served.
-    if work is :bin | :drop and @just_served_from(stamp.node) is some(served) {
-      if work is :drop { @plates[served].drop(stamp) }
-      return
-    }
-
-    if work is not :start {
-      panic("a station only finishes, bins or drops a plate that it has")
-    }
-
+  on_counter = @plate_at(stamp.node)
+  if work is :start and on_counter is none {
     @plates.insert(@plates.partition_point(other => other.begun < stamp), Plate(saw, stamp))
     return
   }
+
+  // The plate may have been served without its cook having heard.
+  at = on_counter
+    else @just_served_from(stamp.node)
+    else panic("a station only finishes, bins or drops a plate that it has")
 
   match work {
     :start => @plates[at].start_step(saw)
@@ -234,6 +228,10 @@ pub fn Ticket.record(edit self, work: Work, saw: Version, stamp: Stamp) {
     :bin => @plates[at].bin(saw)
     :drop => @plates[at].drop(stamp)
   }
+}
+
+fn is_begun_later_elsewhere(plate: Plate, stamp: Stamp) -> Bool {
+  stamp < plate.begun and plate.station != stamp.node
 }
 
 // Returns the position of the last plate that a station began, if that has been served.
