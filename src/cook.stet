@@ -1,17 +1,7 @@
 // What a station's screen asks its cook to do about a ticket, and what it lets them do.
 import ./fate
+import ./refusals { Refusal }
 import ./ticket { Ticket, Work }
-
-pub table Refusal | message: Str {
-  cancelled       | "the ticket is cancelled"
-  already_ready   | "the dish is already ready"
-  already_served  | "the dish is already served"
-  spoiled         | "this station's plate is spoiled, so bin it first"
-  no_plate        | "this station has no plate of that dish"
-  no_step_left    | "every step has started, so finish the dish"
-  steps_left      | "the dish has steps that haven't started"
-  still_good      | "the plate can still be used"
-}
 
 // Any station may take on a dish that isn't ready, since the one that has it may be down for good.
 pub fn refusal(ticket: Ticket, station: Str, work: Work) -> Refusal? {

@@ -4,7 +4,8 @@
 // the events that it lacks. Nothing is remembered about a peer, so a lost message needs no retry
 // but the next call, and a restart needs no handshake.
 import ./event { Event }
-import ./node { Action, Node, Refusal, Role, Summary, is_missing }
+import ./node { Action, Node, Role, Summary, is_missing }
+import ./refusals { Refusal }
 import ./replay { are_tickets_of, replayed }
 
 pub type Message = summary(Summary) | events(List<Event>)

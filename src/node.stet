@@ -4,6 +4,7 @@
 import ./cook
 import ./event { Event, Fact, TicketId }
 import ./fate
+import ./refusals { Refusal }
 import ./stamp { Stamp }
 import ./ticket {
   Amendment, Order, Request, Ticket, Work, has_same_order, is_right, should_come_back,
@@ -20,16 +21,6 @@ pub type Action =
   | serve(TicketId)
   | take_back(TicketId)
   | work(TicketId, Work)
-
-pub type Refusal =
-  | only_for(Role)
-  | unknown_ticket
-  | unknown_step(Text)
-  | cooking(cook.Refusal)
-  | cancelled
-  | already_served
-  | not_ready
-  | nothing_to_return
 
 pub type Node {
   pub readonly name: Text,
@@ -154,7 +145,7 @@ pub fn Node.propose(self, action: Action, now: Int) -> Event {
     :work(id, work) => {
       @allow_only(:station)
       ticket = @known(id)
-      if cook.refusal(ticket, @name, work) is some(reason) { fail Refusal.cooking(reason) }
+      if cook.refusal(ticket, @name, work) is some(reason) { fail reason }
       (id, Fact.worked(cook.recorded_as(ticket, @name, work), ticket.latest))
     }
   }

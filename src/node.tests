@@ -42,7 +42,7 @@ test "actions that are refused" {
   expect grill.propose(:order(burger_order()), 0) fails :only_for(:server)
   expect grill.propose(:cancel("ann-1"), 0) fails :only_for(:server)
   expect ann.propose(:work("ann-1", :start), 0) fails :only_for(:station)
-  expect grill.propose(:work("ann-1", :finish), 0) fails :cooking(:no_plate)
+  expect grill.propose(:work("ann-1", :finish), 0) fails :no_plate
   expect ann.propose(change("ann-1", "patty=rare bun=none"), 0) fails :unknown_step("bun")
   _ = act(edit ann, :cancel("ann-1"))
   expect ann.propose(change("ann-1", "patty=rare"), 0) fails :cancelled

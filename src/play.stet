@@ -1,7 +1,6 @@
 // Plays a script in a simulated kitchen, and tells what happened.
 import ./device { Outcome }
 import ./kitchen { Kitchen }
-import ./node { Refusal }
 import ./report
 import ./script { Script }
 
@@ -29,21 +28,8 @@ fn outcome_text(kitchen: Kitchen, outcome: Outcome) -> Text {
       node = kitchen.devices[event.stamp.node].node else panic("a device that confirms is running")
       report.event_text(node, event)
     }
-    :refused(refusal) => "refused, because {refusal_text(refusal)}"
+    :refused(refusal) => "refused, because {refusal.message()}"
     :down => "nothing happened, because the device is down"
     :interrupted => "not confirmed, because the device crashed while saving"
-  }
-}
-
-fn refusal_text(refusal: Refusal) -> Text {
-  match refusal {
-    :only_for(role) => "only a {role.name} can do that"
-    :unknown_ticket => "this device hasn't heard of that ticket"
-    :unknown_step(step) => "the dish has no step named {step}"
-    :cooking(reason) => reason.message
-    :cancelled => "the ticket is cancelled"
-    :already_served => "the dish is already served"
-    :not_ready => "the dish isn't ready"
-    :nothing_to_return => "the guest has no plate of that dish"
   }
 }
