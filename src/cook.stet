@@ -1,14 +1,24 @@
 // What a station's screen asks its cook to do about a ticket, and what it lets them do.
 import ./fate
 import ./refusals { Refusal }
-import ./ticket { Ticket, Work }
+import ./ticket { Status, Ticket, Work }
 
-// Any station may take on a dish that isn't ready, since the one that has it may be down for good.
+// Whether the guest is still waiting for the kitchen to make the dish.
+pub spec fn needs_cooking(ticket: Ticket) -> Bool {
+  ticket.status() is not :ready | :served | :cancelled
+}
+
+table reason_not_to_cook(status: Status) -> Refusal? {
+  :waiting or :cooking or :remake => none
+  :ready                          => :already_ready
+  :served                         => :already_served
+  :cancelled                      => :cancelled
+}
+
+// Any station may take on a dish that needs cooking, since the one that has it may stay down.
 pub fn refusal(ticket: Ticket, station: Str, work: Work) -> Refusal? {
   // Nobody cooks on for a guest who has cancelled or whose dish is done, or bins good food.
-  claim if result is none and work is :start | :finish {
-    ticket.status() is not :ready | :served | :cancelled
-  }
+  claim if result is none and work is :start | :finish { needs_cooking(ticket) }
 
   claim if result is none and work is not :drop and ticket.plate_at(station) is some(at) {
     (work == :bin) == not ticket.can_use(ticket.plates[at])
@@ -24,28 +34,21 @@ pub fn refusal(ticket: Ticket, station: Str, work: Work) -> Refusal? {
     ticket.plate_at(station) is some(at) and not ticket.plates[at].is_finished()
   }
 
-  // Any station may take on an open dish, and carry on with a good plate, even if it's a spare. It
-  // finishes one only after the last step.
-  claim if ticket.status() is not :ready | :served | :cancelled
-      and ticket.plate_at(station) is none {
+  // Any station may take on a dish that needs cooking, and carry on with a good plate, even if it's
+  // a spare. It finishes one only after the last step.
+  claim if needs_cooking(ticket) and ticket.plate_at(station) is none {
     (result is none) == (work == :start)
   }
 
-  claim if ticket.status() is not :ready | :served | :cancelled
-      and ticket.plate_at(station) is some(at) {
+  claim if needs_cooking(ticket) and ticket.plate_at(station) is some(at) {
     if ticket.can_use(ticket.plates[at]) and work is :start | :finish {
       (result is none)
         == ((work == :finish) == (ticket.plates[at].steps.size == ticket.latest.size))
     }
   }
 
-  if work is :start | :finish {
-    match ticket.status() {
-      :cancelled => return :cancelled
-      :served => return :already_served
-      :ready => return :already_ready
-      :waiting | :cooking | :remake => {}
-    }
+  if work is :start | :finish and reason_not_to_cook(ticket.status()) is some(reason) {
+    return reason
   }
 
   at = ticket.plate_at(station) else return if work is :start { none } else { :no_plate }
@@ -87,9 +90,7 @@ pub fn responsible(ticket: Ticket) -> Text {
 pub fn task(ticket: Ticket, station: Str) -> Work? {
   // No order is forgotten, only one station is asked to cook it, and a cook can do as they're
   // asked.
-  claim if ticket.status() is not :ready | :served | :cancelled and station == responsible(ticket) {
-    result is not none
-  }
+  claim if needs_cooking(ticket) and station == responsible(ticket) { result is not none }
 
   claim if result is some(:start | :finish) { station == responsible(ticket) }
   claim if result is some(work) { work != :drop and refusal(ticket, station, work) is none }
@@ -110,7 +111,7 @@ pub fn task(ticket: Ticket, station: Str) -> Work? {
 
   own = ticket.plate_at(station)
   if own is some(at) and not ticket.can_use(ticket.plates[at]) { return :bin }
-  if ticket.status() is :ready | :served | :cancelled or station != responsible(ticket) {
+  if reason_not_to_cook(ticket.status()) is not none or station != responsible(ticket) {
     return none
   }
 

@@ -343,9 +343,9 @@ pub data Task { ticket: TicketId, work: Work }
 
 // What this station has to do, starting with the oldest order.
 pub fn Node.queue(self) -> List<Task> {
-  // No order is forgotten: an open one is in the queue of the station that's responsible for it.
+  // No order is forgotten: one that needs cooking is in the responsible station's queue.
   claim every id, ticket in @tickets {
-    if ticket.status() is not :ready | :served | :cancelled and cook.responsible(ticket) == @name {
+    if cook.needs_cooking(ticket) and cook.responsible(ticket) == @name {
       result.any(task => task.ticket == id)
     }
   }
