@@ -11,6 +11,8 @@ import ./ticket {
 }
 import ./version { Choices }
 
+part actions
+
 pub type Role = server | station
 
 // What a person asks of their handheld or screen.
@@ -52,174 +54,6 @@ pub fn Node.new(name: Str, role: Role) -> Node { Node { name, role } }
 fn Node.count_from(self, author: Str) -> Size { @events.get(author)?.size else 0 }
 
 pub spec fn Node.heard_from(self, author: Text) -> [Event] { @events.get(author) else [] }
-
-// Returns the event that would record an action, or fails with a Refusal. `now` may be wrong, or
-// even go backward.
-pub fn Node.propose(self, action: Action, now: Int) -> Event {
-  // Every cooking step records the version that's on the cook's screen.
-  claim if succeeds and action is :work(id, work) {
-    result.ticket == id
-      and @tickets.get(id) is some(ticket)
-      and result.fact == :worked(cook.recorded_as(ticket, @name, work), ticket.latest)
-  }
-
-  // An order or an amendment is recorded as it was given, and only a server's is.
-  claim if action is :order(order) {
-    succeeds == (@role == :server) and if succeeds { result.fact == :ordered(order) }
-  }
-
-  claim if action is :change(id, choices) {
-    succeeds == (@can_amend(id) and has_steps(@tickets[id], choices))
-      and if succeeds { @is_amendment(result, id, :change(choices), now) }
-  }
-
-  claim if action is :cancel(id) {
-    succeeds == @can_amend(id) and if succeeds { @is_amendment(result, id, :cancel, now) }
-  }
-
-  // Only a ready dish is served, and the guest gets the plate that fills the order, which is right.
-  claim if action is :serve(id) {
-    succeeds
-        == (@role == :server and @tickets.get(id) is some(ticket) and ticket.status() == :ready)
-      and if succeeds {
-        result.ticket == id and result.fact is :served(begun) and fills_order(@tickets[id], begun)
-      }
-  }
-
-  // A return needs only that the guest has a plate. If any should come back, it names just those,
-  // and otherwise all that the guest has.
-  claim if action is :take_back(id) {
-    succeeds
-        == (@role == :server
-          and @tickets.get(id) is some(ticket)
-          and ticket.plates.any(plate => plate.is_with_guest()))
-      and if succeeds {
-        result.fact is :amended(:take_back(named), _)
-          and @is_amendment(result, id, :take_back(named), now)
-          and is_return_for(@tickets[id], named)
-      }
-  }
-
-  // A station's work is refused only by the cooking rules, so it can always follow its queue.
-  claim if action is :work(id, work) {
-    succeeds
-      == (@role == :station
-        and @tickets.get(id) is some(ticket)
-        and cook.refusal(ticket, @name, work) is none)
-  }
-
-  // The event is this node's next, and sorts after all that it has heard, whatever its clock says.
-  claim if succeeds {
-    result.stamp.node == @name
-      and result.number == @heard_from(@name).size
-      and every _, made in @events {
-        every event in made { event.stamp < result.stamp }
-      }
-  }
-
-  (id, fact) = match action {
-    :order(order) => {
-      @allow_only(:server)
-      ("{@name}-{@orders_taken + 1}", Fact.ordered(order))
-    }
-    :change(id, choices) => {
-      check_steps(@open_ticket(id), choices)
-      (id, @amendment(id, :change(choices), now))
-    }
-    :cancel(id) => {
-      _ = @open_ticket(id)
-      (id, @amendment(id, :cancel, now))
-    }
-    :serve(id) => {
-      ticket = @open_ticket(id)
-      if ticket.status() != :ready { fail Refusal.not_ready }
-      at = fate.lead(ticket) else panic("a ready dish has a plate")
-      (id, Fact.served(ticket.plates[at].begun))
-    }
-    :take_back(id) => {
-      @allow_only(:server)
-      plates = to_take_back(@known(id))
-      if plates.is_empty() { fail Refusal.nothing_to_return }
-      (id, @amendment(id, :take_back(plates), now))
-    }
-    :work(id, work) => {
-      @allow_only(:station)
-      ticket = @known(id)
-      if cook.refusal(ticket, @name, work) is some(reason) { fail reason }
-      (id, Fact.worked(cook.recorded_as(ticket, @name, work), ticket.latest))
-    }
-  }
-
-  // The stamp is later than any that this node has seen, so effects always sort after causes.
-  stamp = Stamp { time: max(now, @latest_time + 1), node: @name }
-  Event { stamp, number: @count_from(@name), ticket: id, fact }
-}
-
-fn Node.allow_only(self, role: Role) {
-  if @role != role { fail Refusal.only_for(role) }
-}
-
-fn Node.known(self, id: Str) -> read Ticket { @tickets.get(id) else fail Refusal.unknown_ticket }
-
-// Returns a ticket that this node may still change, cancel or serve.
-fn Node.open_ticket(self, id: Str) -> read Ticket {
-  @allow_only(:server)
-  ticket = @known(id)
-  if ticket.is_cancelled { fail Refusal.cancelled }
-  if ticket.status() == :served { fail Refusal.already_served }
-  ticket
-}
-
-fn check_steps(ticket: Ticket, choices: Choices) {
-  for step, _ in choices {
-    if not ticket.latest.any(known => known.step == step) { fail Refusal.unknown_step(step) }
-  }
-}
-
-// The plates that a return would name.
-fn to_take_back(ticket: Ticket) -> List<Stamp> {
-  claim is_return_for(ticket, result)
-  claim result.is_empty() == not ticket.plates.any(plate => plate.is_with_guest())
-
-  if ticket.is_served_wrong() { return ticket.served_wrong().map(plate => plate.begun) }
-  ticket.plates.filter(plate => plate.is_with_guest()).map(plate => plate.begun)
-}
-
-fn Node.amendment(self, id: Str, take request: Request, now: Int) -> Fact {
-  :amended(request, @tickets[id].next_revision(Stamp { time: now, node: @name }))
-}
-
-spec fn Node.can_amend(self, id: TicketId) -> Bool {
-  @role == :server
-    and @tickets.get(id) is some(ticket)
-    and ticket.status() is not :served | :cancelled
-}
-
-spec fn has_steps(ticket: Ticket, choices: Choices) -> Bool {
-  every step, _ in choices {
-    any known in ticket.latest { known.step == step }
-  }
-}
-
-spec fn Node.is_amendment(self, event: Event, id: TicketId, request: Request, now: Int) -> Bool {
-  event.ticket == id
-    and @tickets.get(id) is some(ticket)
-    and event.fact == :amended(request, ticket.next_revision(Stamp { time: now, node: @name }))
-}
-
-spec fn fills_order(ticket: Ticket, begun: Stamp) -> Bool {
-  any at, plate in ticket.plates {
-    plate.begun == begun and fate.lead(ticket) == at and is_right(ticket, plate)
-  }
-}
-
-spec fn is_return_for(ticket: Ticket, named: [Stamp]) -> Bool {
-  if any plate in ticket.plates { should_come_back(ticket, plate) } {
-    every plate in ticket.plates { named.has(plate.begun) == should_come_back(ticket, plate) }
-  } else {
-    every plate in ticket.plates { named.has(plate.begun) == plate.is_with_guest() }
-  }
-}
 
 // Merges an event, which has to come after all those that its author had seen.
 pub fn Node.merge(edit self, take event: Event) {
