@@ -46,8 +46,7 @@ fn Member.attempt(edit self, action: Action, now: Int) {
 type Crew {
   members: List<Member>,
   rng: random.Rng,
-  has_guests: Bool,
-  has_accidents: Bool,
+  moves: List<Move>,  // What's drawn from, with each move as many times as its weight.
   time: Int = 0,
 }
 
@@ -55,7 +54,8 @@ type Crew {
 fn Crew.new(seed: u64, has_guests: Bool, has_accidents: Bool = false, order_time: Int = 0) -> Crew {
   servers = ["ann", "bo"].map(name => Member { node: Node(name, :server) })
   stations = ["grill", "oven", "wok"].map(name => Member { node: Node(name, :station) })
-  var crew = Crew { members: servers + stations, rng: random.new(seed), has_guests, has_accidents }
+  moves = Move.all.flat_map(move => List.filled(weight(move, has_guests, has_accidents), move))
+  var crew = Crew { members: servers + stations, rng: random.new(seed), moves }
   order = Order { dish: "burger", station: "grill", choices: choices("patty=a toppings=a") }
   crew.members[0].attempt(:order(order), order_time)
   for to in 1..5 { crew.tell(0, to) }
@@ -72,46 +72,67 @@ const changes: List<Text> = [
   "patty=a toppings=b",
 ]
 
+type Move =
+  | cancel
+  | change
+  | server_hears_anyone
+  | station_hears_anyone
+  | cook_a_little
+  | cook_a_whole_dish
+  | server_hears_a_station
+  | serve
+  | take_back
+  | drop
+
+// How often each move is drawn, against the others. With accidents, about one in ten is a drop.
+table weight(move: Move, has_guests: Bool, has_accidents: Bool) -> Size {
+  :cancel                 | _     | _    => 2
+  :change                 | _     | _    => 20
+  :server_hears_anyone    | _     | _    => 15
+  :station_hears_anyone   | _     | _    => 25
+  :cook_a_little          | _     | _    => 38
+  :cook_a_whole_dish      | true  | _    => 30
+  :server_hears_a_station | true  | _    => 25
+  :serve                  | true  | _    => 30
+  :take_back              | true  | _    => 15
+  :drop                   | false | true => 11
+  :drop                   | true  | true => 22
+  _                       | _     | _    => 0
+}
+
 // Returns the position of the one member that may have changed.
 fn Crew.move(edit self) -> Size {
   @time += 1
   now = @time + @rng.between(-3, 3)  // Clocks are a little wrong, so stamps often tie.
   server = @rng.below(2)
   station = 2 + @rng.below(3)
-  if @has_accidents and @rng.below(10) == 0 {
-    @members[station].attempt(:work("ann-1", :drop), now)
-    return station
-  }
-
-  match @rng.below(if @has_guests { 200 } else { 100 }) {
-    0..=1 => @members[server].attempt(:cancel("ann-1"), now)
-    2..=21 => {
+  move = @moves[@rng.below(@moves.size)]
+  match move {
+    :cancel => @members[server].attempt(:cancel("ann-1"), now)
+    :change => {
       request = choices(changes[@rng.below(changes.size)])
       @members[server].attempt(:change("ann-1", request), now)
     }
-    22..=36 => @tell(@rng.below(5), server)
-    37..=61 => {
-      @tell(@rng.below(5), station)
-      return station
-    }
-    62..=99 => {
+    :server_hears_anyone => @tell(@rng.below(5), server)
+    :station_hears_anyone => @tell(@rng.below(5), station)
+    :cook_a_little => {
       work = [Work.start, :start, :finish, :bin, :bin][@rng.below(5)]
       @members[station].attempt(:work("ann-1", work), now)
-      return station
     }
-    100..=129 => {
-      for work in [Work.bin, :start, :start, :finish] {
-        @members[station].attempt(:work("ann-1", work), now)
-      }
-
-      return station
+    :cook_a_whole_dish => for work in [Work.bin, :start, :start, :finish] {
+      @members[station].attempt(:work("ann-1", work), now)
     }
-    130..=154 => @tell(station, server)
-    155..=184 => @members[server].attempt(:serve("ann-1"), now)
-    else => @members[server].attempt(:take_back("ann-1"), now)
+    :server_hears_a_station => @tell(station, server)
+    :serve => @members[server].attempt(:serve("ann-1"), now)
+    :take_back => @members[server].attempt(:take_back("ann-1"), now)
+    :drop => @members[station].attempt(:work("ann-1", :drop), now)
   }
 
-  server
+  match move {
+    :cancel | :change | :server_hears_anyone | :server_hears_a_station | :serve | :take_back =>
+      server
+    :station_hears_anyone | :cook_a_little | :cook_a_whole_dish | :drop => station
+  }
 }
 
 // Has everyone hear everything.
