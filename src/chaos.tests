@@ -2,7 +2,8 @@
 // rules in NOTES.md on every node after every move.
 import random
 import ./checks {
-  check_against_model, check_drop, check_reports, check_return, check_serving, check_start_line,
+  check_against_model, check_all_reached, check_drop, check_reports, check_return, check_serving,
+  check_start_line,
 }
 import ./event { Event }
 import ./helpers { choices, roster_of, running }
@@ -165,7 +166,7 @@ type Complaint =
   | dropped_and_spare
   | dropped_and_wrong
 
-fn has_cause(complaint: Complaint, ticket: ModelTicket) -> Bool {
+fn has_complaint(ticket: ModelTicket, complaint: Complaint) -> Bool {
   listed = ticket.served_wrong()
   match complaint {
     :wrong_beside_good =>
@@ -182,19 +183,16 @@ fn has_cause(complaint: Complaint, ticket: ModelTicket) -> Bool {
 }
 
 test "the histories at a table reach every complaint, and a return settles it" {
-  var reached = Set<Complaint>()
-  for seed in 0..200 {
-    var chaos = Chaos(u64(seed))
+  check_all_reached(Complaint.all, seeds: 200, history: seed => {
+    var chaos = Chaos(seed)
     for _ in 0..60 { chaos.move_at_table() }
     chaos.kitchen.undergo(:connect(names))
     chaos.kitchen.undergo(:sync)
     check_reports(chaos.kitchen)
     ticket = model.replay(chaos.kitchen.devices["ann"].disk, "ann-1")
-    reached.extend(Complaint.all.filter(complaint => has_cause(complaint, ticket)))
 
     chaos.act("ann", :take_back("ann-1"))
     expect not running(chaos.kitchen.devices["ann"]).tickets["ann-1"].is_served_wrong()
-  }
-
-  expect Complaint.all.filter(complaint => not reached.has(complaint)).is_empty()
+    Complaint.all.filter(complaint => has_complaint(ticket, complaint))
+  })
 }

@@ -118,3 +118,15 @@ pub fn check_drop(device: Device, event: Event) {
   expect report.event_text(running(device), event)
     == "{if ticket.is_good(own) { "dropped" } else { "binned" }} {ticket.id}"
 }
+
+// Shows that drawn histories are varied enough. `history` plays one from a seed, and returns the
+// cases that it reached. Between them, the first `seeds` histories have to reach all of `cases`.
+pub fn check_all_reached<T: Equal + Copy>(cases: [T], seeds: Size, history: fn(u64) -> List<T>) {
+  var missed = copy cases
+  for seed in 0..seeds {
+    reached = history(u64(seed))
+    missed.retain(wanted => not reached.has(wanted))
+  }
+
+  expect missed == []
+}

@@ -2,11 +2,11 @@
 // changes, undoings, cancellations, plates and binnings cross far more often than in a shift. With
 // guests, so do servings and returns, and with accidents, so do drops.
 import random
-import ./checks { check_against_model }
+import ./checks { check_against_model, check_all_reached }
 import ./event { Event }
 import ./fate
 import ./helpers { choices }
-import ./model { Outcome }
+import ./model { ModelTicket, Outcome }
 import ./node { Action, Node }
 import ./stamp { Stamp }
 import ./ticket { Order, Work }
@@ -141,6 +141,15 @@ fn Crew.settle(edit self) {
   for to in 1..5 { @tell(0, to) }
 }
 
+// Makes this many moves and settles. Returns the model's ticket, once Ann's copy has matched it.
+fn play_out(take crew: Crew, moves: Size) -> ModelTicket {
+  for _ in 0..moves { _ = crew.move() }
+  crew.settle()
+  ann = crew.members[0]
+  check_against_model(ann.node, ann.heard)
+  model.replay(ann.heard, "ann-1")
+}
+
 test "every verdict and every blame matches the model, however things cross" (
   seed: u64,
   has_guests: Bool,
@@ -189,16 +198,9 @@ test "a change that reached each cook before they began its steps stays an updat
 }
 
 test "these histories reach every reason for a verdict" {
-  var reached = Set<Outcome>()
-  for seed in 0..500 {
-    var crew = Crew(u64(seed), has_guests: false)
-    for _ in 0..30 { _ = crew.move() }
-    crew.settle()
-    check_against_model(crew.members[0].node, crew.members[0].heard)
-    reached.extend(model.replay(crew.members[0].heard, "ann-1").outcomes())
-  }
-
-  expect Outcome.all.filter(outcome => not reached.has(outcome)).is_empty()
+  check_all_reached(Outcome.all, seeds: 500, history: seed => {
+    play_out(Crew(seed, has_guests: false), moves: 30).outcomes()
+  })
 }
 
 test "no guest is forgotten, and no cook is asked about a served plate" (seed: u64) {
@@ -225,7 +227,7 @@ test "no guest is forgotten, and no cook is asked about a served plate" (seed: u
 }
 
 // The ways in which serving and returning can meet other news.
-type Crossing =
+type ServingCrossing =
   | served_twice
   | two_good_plates
   | served_but_changed
@@ -236,7 +238,7 @@ type Crossing =
   | return_is_remake
   | return_is_waste
 
-fn has_happened(crossing: Crossing, ticket: model.ModelTicket) -> Bool {
+fn has_serving_crossing(ticket: ModelTicket, crossing: ServingCrossing) -> Bool {
   match crossing {
     :served_twice => ticket.plates.any(plate => plate.servings.size > 1)
     :two_good_plates =>
@@ -257,32 +259,29 @@ fn has_happened(crossing: Crossing, ticket: model.ModelTicket) -> Bool {
   }
 }
 
-fn has_return(ticket: model.ModelTicket, judged: Str) -> Bool {
+fn has_return(ticket: ModelTicket, judged: Str) -> Bool {
   any at, change in ticket.changes {
     change.request is :take_back(_) and ticket.outcome(at).verdict == judged
   }
 }
 
 test "the histories with guests reach every way for a serving to cross" {
-  var reached = Set<Crossing>()
-  for seed in 0..300 {
-    var crew = Crew(u64(seed), has_guests: true)
-    for _ in 0..60 { _ = crew.move() }
-    crew.settle()
-    check_against_model(crew.members[0].node, crew.members[0].heard)
-    ticket = model.replay(crew.members[0].heard, "ann-1")
-    reached.extend(Crossing.all.filter(crossing => has_happened(crossing, ticket)))
-  }
-
-  expect Crossing.all.filter(crossing => not reached.has(crossing)).is_empty()
+  check_all_reached(ServingCrossing.all, seeds: 300, history: seed => {
+    ticket = play_out(Crew(seed, has_guests: true), moves: 60)
+    ServingCrossing.all.filter(crossing => has_serving_crossing(ticket, crossing))
+  })
 }
 
 // The ways in which a drop can meet other news.
-type Accident = dropped_as_served | dropped_as_changed | dropped_as_cancelled | another_takes_over
+type DropCrossing =
+  | dropped_as_served
+  | dropped_as_changed
+  | dropped_as_cancelled
+  | another_takes_over
 
-fn has_befallen(accident: Accident, ticket: model.ModelTicket) -> Bool {
+fn has_drop_crossing(ticket: ModelTicket, crossing: DropCrossing) -> Bool {
   on_floor = ticket.plates.filter(plate => plate.is_on_floor())
-  match accident {
+  match crossing {
     :dropped_as_served =>
       ticket.plates.any(plate => plate.is_dropped() and not plate.servings.is_empty())
     :dropped_as_changed => on_floor.any(plate => {
@@ -303,18 +302,10 @@ fn has_befallen(accident: Accident, ticket: model.ModelTicket) -> Bool {
 }
 
 test "the histories with accidents reach every way for a drop to cross" {
-  var reached = Set<Accident>()
-  for seed in 0..300 {
-    var crew = Crew(u64(seed), has_guests: true, has_accidents: true)
-    for _ in 0..60 { _ = crew.move() }
-    crew.settle()
-    heard = crew.members[0].heard
-    check_against_model(crew.members[0].node, heard)
-    ticket = model.replay(heard, "ann-1")
-    reached.extend(Accident.all.filter(accident => has_befallen(accident, ticket)))
-  }
-
-  expect Accident.all.filter(accident => not reached.has(accident)).is_empty()
+  check_all_reached(DropCrossing.all, seeds: 300, history: seed => {
+    ticket = play_out(Crew(seed, has_guests: true, has_accidents: true), moves: 60)
+    DropCrossing.all.filter(crossing => has_drop_crossing(ticket, crossing))
+  })
 }
 
 // The order in which a member should apply the amendments that it has heard: by their handhelds'
