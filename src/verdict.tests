@@ -154,13 +154,15 @@ test "a return isn't waste for the sake of a spare that's then dropped" {
   expect of_amendments(ticket) == [:remake]
 }
 
-// A change that left nothing to serve, and how many plates had been begun by then.
+// A change that left no usable plate, and how many plates had been begun by then.
 type Loss { at: Size, plates: Size }
 
 // Everyone hears everything at once here, so the test can watch which plates are usable.
 test "a change that leaves no usable plate isn't waste, until one of them is usable again" (
   seed: u64,
 ) {
+  has_accidents = each(false, true)
+  works = Work.all.filter(work => has_accidents or work != :drop)
   var rng = random.new(seed), ticket = burger(), losses = List<Loss>()
   for time in 1..60 {
     if rng.below(3) == 0 {
@@ -172,7 +174,7 @@ test "a change that leaves no usable plate isn't waste, until one of them is usa
       }
     } else {
       station = ["grill", "oven", "wok"][rng.below(3)]
-      work = Work.all[rng.below(3)]
+      work = rules.recorded_as(ticket, station, works[rng.below(works.size)])
       if rules.refusal(ticket, station, work) is none { cook(edit ticket, time, station, [work]) }
     }
 
