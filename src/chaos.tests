@@ -1,5 +1,5 @@
-// Has two servers and two stations fight over a few tickets while everything fails, and checks the
-// rules in NOTES.md on every node after every move.
+// Has two servers and two stations fight over a few tickets while everything fails, and compares
+// the nodes and their reports with the model as they go.
 import random
 import ./checks {
   check_against_model, check_all_reached, check_drop, check_reports, check_return, check_serving,

@@ -247,9 +247,10 @@ fn has_serving_crossing(ticket: ModelTicket, crossing: ServingCrossing) -> Bool 
       ticket.status() == "remake" and ticket.plates.any(plate => plate.is_with_guest())
     :served_but_cancelled =>
       ticket.is_cancelled and ticket.plates.any(plate => plate.is_with_guest())
-    // A cook who made it and then binned it saw the dish four times.
-    :binned_as_served =>
-      ticket.plates.any(plate => not plate.servings.is_empty() and plate.seen.size == 4)
+    // A cook who made it and then binned or dropped it saw the dish four times.
+    :binned_as_served => ticket.plates.any(plate => {
+      not plate.servings.is_empty() and plate.seen.size == 4 and not plate.is_dropped()
+    })
     :served_after_return => ticket.plates.any(plate => {
       plate.returns.first() is some(back) and plate.servings.any(serving => back < serving)
     })

@@ -154,7 +154,7 @@ pub proof fn a_restart_gives_back_the_same_node(device: Device) {
   claim if after_power_cut(device) returns back { identical(back.node, device.node) }
 }
 
-// No saved order, change or cancellation is missing from the tickets, and none is made up.
+// No saved order, change, cancellation or return is missing from the tickets, and none is made up.
 pub proof fn tickets_match_the_disk(device: Device) {
   claim if device.node is some(node) { are_tickets_of(node.tickets, device.disk) }
 }

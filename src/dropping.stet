@@ -24,7 +24,8 @@ pub proof fn a_drop_loses_only_its_own_plate(ticket: Ticket, progress: Progress)
   claim after.plate_at(progress.stamp.node) is none
 }
 
-// `Node.queue` has every ticket that has a task for its station.
+// A guest whose only good plate is now on the floor is back in a queue, since `Node.queue` has
+// every ticket that has a task for its station.
 pub proof fn a_dropped_dish_is_queued_again(ticket: Ticket, progress: Progress) {
   require can_record(ticket, progress) and progress.work == :drop and not ticket.is_cancelled
   require every plate in ticket.plates {

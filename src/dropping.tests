@@ -1,4 +1,5 @@
-// Whole scripts in which plates are dropped, with all that they print.
+// Whole scripts in which plates are dropped. Most tests check all that their script prints, and the
+// rest check the lines that they're about.
 import ./helpers { played }
 
 test "a dropped dish can't be served, and is remade with no plate to bin" {

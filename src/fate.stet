@@ -56,7 +56,7 @@ pub fn of_plates(ticket: Ticket) -> List<Fate> {
     if fate == :fills_order { lead(ticket) == at }
   }
 
-  // The guest never gets a wrong dish, and food that could be used is never written off.
+  // A wrong plate never fills the order, and food that could be used is never written off.
   claim every at, plate in ticket.plates {
     if result[at] == :fills_order { is_right(ticket, plate) }
   }

@@ -83,7 +83,7 @@ pub fn Plate.is_at(self, station: Str) -> Bool {
 // What the cook did at a step that has started.
 pub fn Plate.made(self, step: Size) -> Str { @steps[step][step].choice }
 
-// Compares choices and not stamps, so that a change which is undone in time spoils nothing.
+// Compares choices and not revisions, so that a change which is undone in time spoils nothing.
 pub fn Plate.follows(self, version: Version) -> Bool {
   @steps.size <= version.size
     and every step in 0..@steps.size { @made(step) == version[step].choice }

@@ -17,8 +17,8 @@ pub fn network(wireless: Wireless) -> Text {
   "Messages: sent {wireless.sent}, lost {wireless.lost}\n"
 }
 
-// Shows the stations' queues, remakes and waste, each from its own copy of the tickets. Stations
-// that have heard the same things share a section.
+// Shows the stations' queues, remakes, ready dishes, plates served wrong and tallies, each from its
+// own copy of the tickets. Stations that have heard the same things share a section.
 pub fn stations(kitchen: Kitchen) -> Text {
   var groups = List<List<read Node>>(), down = ""
   for name, device in kitchen.devices {

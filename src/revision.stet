@@ -1,6 +1,6 @@
-// Puts the changes to one dish in order: by their handhelds' clocks, except that each comes after
-// those that its handheld had seen. An event's stamp can't do that, since it's pushed past all that
-// its node has heard, and so one fast clock would override everyone else's.
+// Puts one dish's changes, cancellations and returns in order: by their handhelds' clocks, except
+// that each comes after those that its handheld had seen. An event's stamp can't do that, since
+// it's pushed past all that its node has heard, so one fast clock would override everyone else's.
 import ./stamp { Stamp }
 
 // Clock readings, which compare as the parts of a version number do. The last is the change's own,

@@ -1,4 +1,5 @@
-// Whole scripts in which dishes are served and returned, with all that they print.
+// Whole scripts in which dishes are served and returned. Most tests check all that their script
+// prints, and the rest check the lines that they're about.
 import ./helpers { played }
 
 test "a change that crossed the serving is remade, with no plate to bin" {

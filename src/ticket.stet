@@ -198,8 +198,8 @@ pub fn Ticket.record(edit self, work: Work, saw: Version, stamp: Stamp) {
     any plate in @plates { plate.station == stamp.node and plate.dropped == stamp }
   }
 
-  // It begins a plate or moves on the one that the cook had, and touches no other. A bin that finds
-  // the counter empty does nothing.
+  // It begins a plate or moves on the one that the cook had, and touches no other. A bin of a plate
+  // that has been served does nothing.
   claim if plate_for(old self, work, stamp.node) is some(own) {
     @plates.size == old @plates.size
       and is_moved_on(old @plates[own], @plates[own], work, saw, stamp)
@@ -262,7 +262,8 @@ pub fn Ticket.serve(edit self, begun: Stamp, stamp: Stamp) {
   @plates[at].serve(stamp)
 }
 
-// Whether a plate is good for the guest, or will be once any remaining steps are done.
+// Whether a plate could fill the order, once any remaining steps are done. That includes a dropped
+// plate that was served, though `served_wrong` lists it.
 pub fn Ticket.can_use(self, plate: Plate) -> Bool {
   claim result
     == (not @is_cancelled

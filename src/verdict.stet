@@ -121,7 +121,7 @@ pub fn of_amendments(ticket: Ticket) -> List<Verdict> {
     if every plate in ticket.plates { not could_spoil(ticket, at, plate) } { verdict == :update }
   }
 
-  // Nothing is blamed for an accident.
+  // Nothing is blamed for plates on the floor.
   claim if every plate in ticket.plates { plate.is_on_floor() } {
     every verdict in result { verdict == :update }
   }
@@ -136,7 +136,7 @@ pub fn of_amendments(ticket: Ticket) -> List<Verdict> {
   }
 
   // Nobody is blamed while all the food is good. Nothing is called a remake if it's a cancellation,
-  // or if the first plate that was begun can still be served.
+  // or if the first plate that was begun can still be used.
   claim every at, verdict in result {
     if verdict != :update {
       any plate in ticket.plates { is_blamed(ticket, at, plate) and not ticket.can_use(plate) }

@@ -1,7 +1,8 @@
 // A version of a dish, and how servers' changes merge into it.
 import ./revision { Revision, original }
 
-// What to do at one step, such as `patty=medium`. `since` is the order or change that asked for it.
+// What to do at one step, such as `patty=medium`. `since` is the revision of the order or change
+// that asked for it.
 pub data Instruction { step: Text, choice: Text, since: Revision }
 
 // The instruction for each step of a dish, in cooking order.
