@@ -1,36 +1,73 @@
 # kitchen
 
-Servers' handhelds and kitchen screens each hold a copy of the tickets, and merge order changes with cooking progress. Each change turns out to be an **update** (no food lost), a **remake** (food lost, and made again) or **waste** (food lost, and not needed again). This program runs those nodes on a simulated wireless network, with dropouts and crashes, and shows each station's queue, the remakes required, the dishes that are ready or were served wrong, and a tally of wasted dishes.
+A server changes a burger's toppings just as a cook, whose screen has lost its connection, starts making it. This program works out what the kitchen should do then.
 
-    stet build                             # writes tmp/main
-    tmp/main run examples/toppings.txt     # toppings change while a cook is disconnected
-    tmp/main run examples/spare.txt        # two stations make the same dish
-    tmp/main simulate --seed 7 --loss 40   # a made-up shift. `simulate --help` lists the options
-    tmp/main simulate --orders 5 --script | tmp/main run   # a shift, action by action
+It simulates a restaurant's **devices**, which are the servers' handhelds and the cooking stations' screens, on a wireless network with dropouts and crashes. Each device keeps its own copy of the orders, and merges the servers' changes with the cooks' progress as the news arrives. You say what happens in a script, and the program reports each station's queue, the remakes required and a tally of wasted dishes.
 
-The first example ends like this:
+## Try it
+Run these commands in the project's top folder. The first builds tmp/main, and the second plays the script that follows it.
 
-    As known at grill
-      Queue at grill:
-        ann-1  burger  bin, then remake
-        ann-2  burger  start toppings=none
-      Remakes required:
-        ann-1  burger  at grill, since ann asked for toppings=pickles
-      Ready to serve: none
-      Served wrong: none
-      Tickets: waiting 0, cooking 1, ready 0, served 0, remake 1, cancelled 0
-      Changes: update 1, remake 1, waste 0
-      Spare dishes: 0
-      Wasted dishes: 1 (burger 1)
+```sh
+stet build
+tmp/main run <<'END'
+servers ann
+stations grill
+ann: order burger at grill patty=rare toppings=onion
+sync                             # The order reaches the grill.
+disconnect grill
+ann: change ann-1 toppings=none  # The grill doesn't hear this yet.
+grill: start ann-1               # The cook puts the patty on,
+grill: start ann-1               # and then the onion.
+connect grill
+sync
+END
+```
 
-It exits with 1 for a mistake in a script, 2 for a wrong option or a script that can't be read, and 3 if output was lost. An action that a device refuses is just part of the story.
+It prints a line for each thing that a person did, and then a report:
+
+```text
+ann: ordered ann-1, burger at grill: patty=rare toppings=onion
+ann: changed ann-1: toppings=none
+grill: started ann-1: patty=rare
+grill: started ann-1: toppings=onion
+As known at grill
+  Queue at grill:
+    ann-1  burger  bin, then remake
+  Remakes required:
+    ann-1  burger  at grill, since ann asked for toppings=none
+  Ready to serve: none
+  Served wrong: none
+  Tickets: waiting 0, cooking 0, ready 0, served 0, remake 1, cancelled 0
+  Changes: update 0, remake 1, waste 0
+  Spare dishes: 0
+  Wasted dishes: 1 (burger 1)
+```
+
+The onion was already on when the change reached the grill, so the cook has to throw that burger away and make another. Without the second `start`, the change would have cost nothing.
+
+You can also play a script from a file, or have the program make up a whole shift:
+
+```sh
+tmp/main run examples/toppings.txt     # Two burgers change, and only one needs a remake.
+tmp/main run examples/spare.txt        # Two stations make the same dish.
+tmp/main simulate --seed 7 --loss 40   # This makes up a shift. `simulate --help` lists the options.
+tmp/main simulate --orders 5 --script | tmp/main run   # This shows a shift action by action.
+```
+
+The program exits with 1 for a mistake in a script, with 2 for a wrong option or a script that can't be read, and with 3 if output was lost. If a device refuses an action, the program prints the reason and the script goes on.
+
+## The words that it uses
+- A **ticket** is an order for one dish. The dish is cooked in **steps**, and the ticket has a choice for each, such as `patty=rare`.
+- A **plate** is one station's attempt at the dish, so a ticket can have several.
+- A plate is **spoiled** if the ticket is cancelled, or if a step that its cook has started differs from the ticket's latest choice. A dropped plate that nobody has served is **on the floor**.
+- A plate is **good** unless it's spoiled, thrown in the bin, on the floor or returned by the guest. A plate that isn't good counts as **wasted**.
+- A dish is **ready** once a good plate is finished, and **served** while the guest has one. One of those plates **fills the order**, which means that it's the one meant for the guest. Any other good plate is **spare**.
+- Two actions **cross** if each is done on a device that hasn't yet heard of the other, like the change and the cooking above.
+- A plate is **served wrong** if the guest has it, and it's spoiled or was dropped. That can happen when a serving crosses a change, a cancellation or a drop.
+- Each change gets a **verdict**. It's an **update** if it cost no food, a **remake** if it cost food that has to be made again, and **waste** if it cost food that doesn't.
 
 ## Scripts
-A script has a command on each line, and a `#` at the start of a word begins a comment. Elsewhere it's an ordinary character. Messages only move during `wait` and `sync`.
-
-Words are parted by tabs and by any Unicode space separator, such as a no-break space. A choice with a second `=`, as in `dressing=none,nuts=none`, is a mistake. Nothing else is guessed: choices are compared exactly, commas and invisible characters included, so `dressing=oil,lemon` is one choice. A dish's name may hold an `=`, and that makes no step: `order salad,nuts=none at grill dressing=oil` has no step for nuts.
-
-Lines end in LF or CR LF. Any other line break is a mistake, even in a comment: a CR by itself, a vertical tab, a form feed, U+0085, U+2028 or U+2029.
+A script has one command on each line. Messages between devices only move during `wait` and `sync`. [NOTES.md](NOTES.md) has the finer rules, such as which of two changes wins.
 
 | Line | What it does |
 |-|-|
@@ -39,19 +76,26 @@ Lines end in LF or CR LF. Any other line break is a mistake, even in a comment: 
 | `bo: change ann-1 toppings=none`, `bo: cancel ann-1` | Changes some steps, or cancels the dish. |
 | `grill: start ann-1` | Starts the dish's next step, as that screen shows it. |
 | `grill: finish ann-1`, `grill: bin ann-1` | Finishes the dish, or throws away a spoiled plate. |
-| `grill: drop ann-1` | Throws away that station's plate after an accident, finished or not. Another good plate takes over, or else the dish is remade. If the screen shows the plate as spoiled, it's just a `bin`. If a server who hadn't heard of it serves the plate, the serving stands, and the plate is under "Served wrong" until it's returned. |
-| `ann: serve ann-1` | Takes the guest the plate that fills the order, if that handheld shows the dish as ready. The ticket is then closed while the guest has a good plate. |
-| `ann: return ann-1` | Takes back the ticket's plates that the handheld's copy has under "Served wrong", or all that the guest has if none is there. It counts as a change that spoils those plates. Beware that it takes the guest's good plate if that handheld lists none of the ticket's plates as served wrong. |
+| `grill: drop ann-1` | Throws away the plate on that station's counter after an accident, whether or not it's finished or spare. Another good plate takes over, or else the dish is remade. If the screen shows the plate as spoiled, this is just a `bin`. |
+| `ann: serve ann-1` | Takes the guest the plate that fills the order, if that handheld shows the dish as ready. A served ticket can't be changed, cancelled, started or finished. |
+| `ann: return ann-1` | Takes back the ticket's plates that this handheld lists as served wrong, even after a cancellation. **Beware: if it lists none of that ticket's plates, this takes the guest's good plate,** and any other that it knows the guest has. |
 | `wait 5` | Runs the network for 5 ticks. With no faults, news takes 2. |
-| `sync` | Runs it until the devices that can hear each other agree. |
+| `sync` | Runs the network until the devices that can hear each other agree. |
 | `wireless loss=30 repeat=10 delay=3` | Loses 30% of messages (99 at most), repeats 10%, and delays each by up to 3 ticks. What's left out is 0. |
 | `seed 7` | Chooses which messages those are, for the whole script. |
 | `disconnect grill bo`, `connect grill` | Cuts devices off from all but each other, or brings them back. |
 | `crash grill`, `restart grill` | Cuts the power, or starts again from the disk. |
-| `crash grill saving 2` | Cuts the power during the next save, once at most 2 of its events are on the disk. A `crash` or a `restart` before then calls it off. |
+| `crash grill saving 2` | Cuts the power during the next save, once at most 2 of its actions are on the disk. A `crash` or a `restart` before then calls it off. |
 | `clock bo -30` | Makes a clock wrong. Time moves on by 1 at each action and each tick. |
 | `show` | Prints the stations' report, which every script also ends with. |
-| `tickets ann` | Prints a device's tickets, with each change's verdict and the version that each step saw. |
+| `tickets ann` | Prints a device's tickets, with each change's verdict and the choices that the cook saw at each step. |
+
+A script is read exactly as it's written:
+- A `#` at the start of a word begins a comment. Elsewhere it's an ordinary character.
+- Words are parted by tabs and by any Unicode space separator, such as a no-break space.
+- Choices are compared exactly, commas and invisible characters included, so `dressing=oil,lemon` is one choice. A choice with a second `=`, as in `dressing=none,nuts=none`, is a mistake.
+- A dish's name may hold an `=`, and that makes no step. So `order salad,nuts=none at grill dressing=oil` has no step for nuts.
+- Lines end in LF or CR LF. Any other line break is a mistake, even in a comment: a CR by itself, a vertical tab, a form feed, U+0085, U+2028 or U+2029.
 
 ## How it works
 Every action is an event, which a device saves before it shows it or passes it on. Devices call out how many events they have from each node, and answer with what the caller lacks. Readiness, spares and verdicts are worked out from the merged ticket and never sent, so there's no leader and nothing to vote on.
