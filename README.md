@@ -98,52 +98,104 @@ A script is read exactly as it's written:
 - Lines end in LF or CR LF. Any other line break is a mistake, even in a comment: a CR by itself, a vertical tab, a form feed, U+0085, U+2028 or U+2029.
 
 ## How it works
-Every action is an event, which a device saves before it shows it or passes it on. Devices call out how many events they have from each node, and answer with what the caller lacks. Readiness, spares and verdicts are worked out from the merged ticket and never sent, so there's no leader and nothing to vote on.
+Every action becomes an **event**, which a device saves on its disk before it shows it or passes it on. Devices call out how many events they have from each device, and answer with what the caller lacks. Readiness, spares and verdicts are worked out from the merged ticket and never sent, so there's no leader and nothing to vote on.
 
-In src/, `revision`, `version`, `plate`, `ticket`, `fate`, `verdict` and `cook` have the rules for one ticket, `node` and `device` those for one node, and `wireless`, `kitchen` and `shift` the simulation. `convergence` and `replay` are only for proofs.
+| Modules in src/ | What they hold |
+|-|-|
+| `revision`, `version`, `plate`, `ticket`, `fate`, `verdict`, `cook` | The rules for one ticket |
+| `stamp`, `event`, `node`, `actions`, `refusals`, `device` | The rules for one device. Its **node** is the part that's in memory |
+| `wireless`, `kitchen`, `shift` | The simulation |
+| `main`, `script`, `play`, `report`, `tally` | The command, and what it reads and prints |
+| `news`, `convergence`, `serving`, `dropping`, `replay` | Proofs, which never run |
 
-## What's proved, and what's tested
-Proved, for any one node's copy of a ticket:
-- Its latest instruction for each step is from the last change that names that step, or else from the order. A cancellation leaves the instructions alone, and the dish is cancelled exactly when one is listed.
+Nothing is ever forgotten, and a restart replays the whole disk. So a shift of 1,000 orders takes under a second and 60 MB, but one of 10,000 takes 30 seconds and 650 MB. Each call is answered with all that the caller lacks, so long delays cost too, and nothing limits them: 1,000 orders with `--delay 1000` take 25 seconds and over 2 GB.
+
+## What's proved, and what's only tested
+`stet prove` checks the proofs, and `stet test --scripts` runs the tests.
+
+### The three promises
+[SPEC.md](SPEC.md) makes three promises. Each is proved for any one device's copy of a ticket, within [the limits below](#where-the-proofs-stop).
+
+1. **A dish counts as ready only if it was made to the latest known instructions.** It's ready or served exactly when it has a finished good plate, and every step of such a plate was made to the latest instructions. It's served exactly when such a plate has been served.
+2. **A change that affects only unstarted steps never causes a remake.** A change to steps that no plate has started leaves the ticket's status as it was, and is judged an update while they're unstarted. It spoils no plate that hasn't reached those steps. That it stays an update once they're cooked is only tested.
+3. **When two stations make the same dish, exactly one fills the order and the other is spare.** A ready or served dish has exactly one plate that fills the order. That's the first good plate to be served, or else the first to be finished, and every other finished good plate is spare. That all devices end up picking the same plate is only tested.
+
+### Also proved of a ticket
+These hold for any one device's copy.
+
+**Changes and verdicts**
+- The latest instruction for each step is from the last change that names that step, or else from the order. A cancellation leaves the instructions alone, and the dish is cancelled exactly when the ticket lists one.
 - Changes are ordered by their handhelds' clocks, except that each comes after those that its handheld had seen on that ticket.
-- A dish is ready or served exactly when it isn't cancelled, and a finished plate that isn't binned, on the floor or returned has every step made to those instructions. A plate is on the floor if it was dropped and not served. The dish is served exactly when such a plate has been served.
-- A serving changes only its own plate, and overrides a bin of that plate, even an earlier one. A drop always stays on record, whether it's heard before the serving or after. A plate that's served twice counts under the first serving. A plate is returned exactly when a listed return names it.
-- The plates that are served wrong are exactly those that the guest has and that are wrong, cancelled or dropped, whatever else was served. The ticket has that many rows for "Served wrong".
-- A change to steps that no plate has started leaves the ticket's status as it was, and is judged an update while they're unstarted. It spoils no plate that hasn't reached those steps.
-- A ready or served dish has exactly one plate that fills the order. That's the first right plate to be served, or else the first to be finished, and every other right one is spare. No news of cooking changes which plate fills a served order.
-- A drop wastes the plate on its station's counter, and leaves its cook nothing to bin. If that plate has been served, the drop only marks it. It changes no other plate, and nothing that the guest asked for. If no other plate can be used and the dish isn't cancelled, it's then a remake, with a task at the station that the order names.
-- Which change or return each plate is blamed on, and whether that's a remake or waste, follow the rules in NOTES.md, which leave out plates on the floor. A change is an update unless it's blamed for a plate that can't be used, a cancellation is never a remake, and nothing is a remake while the first plate can still be used.
-- A dish that isn't ready, served or cancelled gives one station a task, which the cooking rules allow. No second station is asked to cook it, but any may take it on. A cook is told to bin a plate exactly when it's on their counter and can't be used, is never told to drop one, and has no task for a served plate.
+- The blame for each plate, and the verdict on each change, follow the rules in NOTES.md, which leave out plates on the floor. A change is an update unless it's blamed for a wasted plate. A cancellation is never a remake, and nothing is a remake while the first plate is still good.
+
+**Cooks' tasks**
+- A dish that isn't ready, served or cancelled gives one station a task, which the cooking rules allow. No second station is asked to cook it, but any may take it on.
+- A cook is told to bin a plate exactly when it's on their counter and isn't good. They're never told to drop one, and have no task for a served plate.
+
+**Servings and returns**
+- A serving changes only its own plate, and overrides a bin of that plate, even an earlier one. A plate that's served twice counts under the first serving.
+- No news of cooking changes which plate fills a served order.
+- The plates that are served wrong are exactly those that the guest has and that are spoiled or were dropped, whatever else was served. The ticket has that many rows for "Served wrong".
+- A plate is returned exactly when one of the ticket's returns names it.
+
+**Drops**
+- A drop wastes the plate on its station's counter, and leaves its cook nothing to bin. If no other plate is good and the dish isn't cancelled, it's then a remake, with a task at the station that the order names.
+- If the plate has been served, the drop only marks it. The drop stays on record, whether it's heard before the serving or after.
+- A drop changes no other plate, and nothing that the guest asked for.
+
+**News that crosses**
 - Two pieces of news that cross give the same ticket, whichever arrives first. Each may be a change, a cancellation, a serving, a return or any work that the cooking rules allow, so long as they aren't both one station's work.
 
-Proved, for any one device:
-- Its queue has each of its tickets' tasks once, oldest order first, and nothing else. So a station's queue has every open order that its own copy makes it responsible for.
+### Also proved of a device
+**Its lists**
+- Its queue has each of its tickets' tasks once, oldest order first, and nothing else. So a station's queue has every order that needs cooking and that its own copy makes it responsible for.
 - Its list of dishes to serve has each ready dish once, oldest order first, and nothing else.
-- Its rules let a server serve only a ready dish, with the plate that fills the order, and return just the plates that are served wrong, or all that the guest is known to have if none is. They allow no change, cancellation, start or finish on a served ticket.
-- Its rules let a cook drop just the plate on their counter. That counts as a bin exactly when their screen asks for one.
-- While it's running, all that it knows is a replay of its disk, so a restart that finishes gives back what it had. The disk never loses anything.
+
+**What its rules allow**
+- A server may serve only a ready dish, with the plate that fills the order. A return takes just the plates that are served wrong, or all that the guest is known to have if none is.
+- Nobody may change, cancel, start or finish a served ticket.
+- A cook may drop just the plate on their counter. That counts as a bin exactly when their screen asks for one.
+- Unless it's down or the power fails, the device confirms every action that its rules allow, and records it as asked, after all that it had heard. A cooking step records the instructions on its screen.
+
+**Its disk and its messages**
+- Whatever it confirms is on its disk, and the disk never loses anything.
+- While it's running, all that it knows is a replay of its disk, so a restart that finishes gives back what it had.
 - It has a ticket for each order on its disk and no other, and each lists just the changes, cancellations and returns that the disk has for it.
 - It calls out the counts of what's on its disk, and answers with just the events there that the caller lacks. If it's still up after hearing news, it has saved all of it.
-- Unless it's down or the power fails, it confirms every action that its rules allow, and records it as asked, after all that it had heard. A cooking step records the version on its screen. Whatever it confirms is on its disk.
 
-Proved, for a script: once an order's or a change's choices are split into words, there are as many steps as words, and no step or choice has an `=` in it, or else they're refused.
+### Also proved of a script
+Once an order's or a change's choices are split into words, there are as many steps as words, and no step or choice has an `=` in it, or else they're refused.
 
-"First" and "oldest" go by the times that devices put on events. After a wrong clock, that may not be the order in which things really happened.
+### Where the proofs stop
+- They stop at one device, and at two pieces of news.
+- Apart from those of the queue and of news that crosses, they say nothing of a call that panics, which ends the program.
+- The queue's proofs assume claims that Stet's library doesn't prove.
+- "First" and "oldest" go by the times that devices put on events. After a wrong clock, that may not be the order in which things really happened.
+- Devices trust each other, and the disk is a simulated list of whole events.
 
-The proofs stop at one device, and at two pieces of news. Apart from the queue and the either-order rule, they say nothing of a call that panics. The queue's proofs also assume claims that Stet's library doesn't prove.
+### Only tested
+Most of these are compared with a slow, plain model, under loss, repeats, reordering, splits, crashes and wrong clocks.
 
-Only tested, mostly against a plain model under loss, repeats, reordering, splits, crashes and wrong clocks:
-- Every event reaches every node once, after its causes. Nodes with the same events have the same tickets, and so pick the same plate and the same station.
+**Devices and the network**
+- Every event reaches every device once, after its causes. Devices with the same events have the same tickets, and so pick the same plate and the same station.
 - A device applies each start, finish, bin, drop and serving on its disk to its copy of the ticket. All that's proved above about plates relies on this.
 - A device refuses the actions that its rules don't allow.
 - A save that's cut off by a crash keeps just its first events, and a restart never panics.
+
+**Verdicts**
 - Every wasted plate was dropped or is blamed on something.
-- A change that reached each cook before they began its steps stays an update once they're cooked. One that leaves no usable plate isn't called waste until one of them is usable again.
-- Which unfinished plate leads, where a ready dish is said to be, the reason that's given for a remake, what the rows of "Served wrong" say and that the report prints them all, and the tallies.
-- How a script is split into lines, comments and words.
+- A change that reached each cook before they began its steps stays an update once they're cooked.
+- A change that leaves no good plate isn't called waste until one of those plates is good again.
+
+**Scripts and reports**
+- The tests check how a script is split into lines, comments and words.
+- They check which unfinished plate a queue carries on with, where a ready dish is said to be, the reason that's given for a remake, and the tallies. They also check what the rows of "Served wrong" say, and that the report prints them all.
+- The words of the stations' report and of a device's tickets are compared with the model line by line. Their columns, whole scripts and exit codes are tested by examples.
 - `simulate --finish` leaves every ticket served or cancelled, with nothing served wrong.
-- The words of the stations' report and of a device's tickets, which are compared with the model line by line. Their columns, scripts and exit codes are tested by examples.
 
-Checked at run time, by a panic: each node's events arrive without gaps or repeats, an order never replaces a ticket, a change comes after its order, a station's work comes after the plates that it began, a plate is finished only after its last step, and it's served only once finished and returned only once served. Nodes trust each other, and the disk is a simulated list of whole events.
-
-Nothing is ever forgotten, and a restart replays the whole disk. So a shift of 1,000 orders takes under a second and 60 MB, but one of 10,000 takes 30 seconds and 650 MB. Each call is answered with all that the caller lacks, so long delays cost too: 1,000 orders with `--delay 1000` take 25 seconds and over 2 GB.
+### Checked as it runs
+The program panics if any of these is broken:
+- Each device's events arrive without gaps or repeats.
+- An order never replaces a ticket, and a change comes after its order.
+- A station's work comes after the plates that it began.
+- A plate is finished only after its last step, served only once it's finished, and returned only once it's served.
